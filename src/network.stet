@@ -1,0 +1,145 @@
+// The map of towers and villages, and which villages stay connected when some towers are down.
+part proofs/search
+
+// A tower's position in `Network.towers`.
+pub type TowerId = Size
+
+// The upper limits are far above any real tower's. They catch a wrong unit, and keep sums small.
+pub type Watts = Int where 1 <= it <= 100_000
+pub type WattHours = Int where 1 <= it <= 10_000_000
+
+pub data Equipment {
+  battery_wh: WattHours,  // as rated, when the battery was new
+  load_watts: Watts,
+  panel_watts: Watts,  // at noon on a clear day
+}
+
+pub data Tower {
+  name: Text,
+  equipment: Equipment,
+  has_uplink: Bool,  // It reaches the internet by itself.
+  links: List<TowerId>,
+}
+
+pub data Village { name: Text, towers: List<TowerId> }
+
+pub data Network { towers: List<Tower>, villages: List<Village> }
+  where every tower in towers {
+    every link in tower.links { link < towers.size }
+  },
+    every village in villages {
+      every tower in village.towers { tower < towers.size }
+    }
+
+pub spec data Route { towers: List<TowerId> }
+
+// A route starts at an uplink, and follows links through towers that aren't down.
+pub spec fn Network.leads_to(self, route: Route, end: TowerId, down: [TowerId]) -> Bool {
+  route.towers.size > 0
+    and route.towers[route.towers.size - 1] == end
+    and every tower in route.towers { tower < @towers.size and not down.has(tower) }
+    and @towers[route.towers[0]].has_uplink
+    and every i in 1..route.towers.size { @towers[route.towers[i - 1]].links.has(route.towers[i]) }
+}
+
+pub spec fn Network.is_online(self, tower: TowerId, down: [TowerId]) -> Bool {
+  any route: Route { @leads_to(route, tower, down) }
+}
+
+pub spec fn Network.is_connected(self, village: Village, down: [TowerId]) -> Bool {
+  any tower in village.towers { @is_online(tower, down) }
+}
+
+// Every village stays connected while these towers are down.
+pub spec fn Network.survives(self, down: [TowerId]) -> Bool {
+  every village in @villages { @is_connected(village, down) }
+}
+
+// Where a tower gets its connection from.
+type Feed = uplink | tower(TowerId)
+
+// Searches outward from the uplinks. A tower that's offline has no feed.
+fn Network.feeds(self, down: [TowerId]) -> List<Feed?> {
+  claim result.size == @towers.size
+  claim every tower in 0..@towers.size { (result[tower] is not none) == @is_online(tower, down) }
+
+  var is_down = List.filled(@towers.size, false)
+  for at, tower in down {
+    invariant every id in 0..@towers.size { is_down[id] == down[..at].has(id) }
+
+    is_down[tower] = true
+  }
+
+  var feeds = List<Feed?>.filled(@towers.size, none), found = List<TowerId>()
+  for id, tower in @towers {
+    invariant @lists_online(found, feeds, down)
+    invariant every i in 0..id {
+      if @towers[i].has_uplink and not down.has(i) { found.has(i) }
+    }
+
+    if tower.has_uplink and not is_down[id] {
+      prove @leads_to(Route { towers: [id] }, id, down)
+      feeds[id] = :uplink
+      found.push(id)
+    }
+  }
+
+  var searched = 0
+  while searched < found.size {
+    invariant @lists_online(found, feeds, down) and @has_uplinks(found, down)
+    invariant 0 <= searched <= found.size
+    invariant every i in 0..searched { @has_links(found, found[i], down) }
+
+    source = found[searched]
+    for at, next in @towers[source].links {
+      invariant @lists_online(found, feeds, down) and @has_uplinks(found, down)
+      invariant searched < found.size and found[searched] == source
+      invariant every i in 0..searched { @has_links(found, found[i], down) }
+      invariant every link in @towers[source].links[..at] { down.has(link) or found.has(link) }
+
+      if feeds[next] is none and not is_down[next] {
+        proof link_extends_route(self, source, next, down)
+        feeds[next] = :tower(source)
+        found.push(next)
+      }
+    }
+
+    searched += 1
+  }
+
+  proof search_misses_nothing(self, found, down)
+  feeds
+}
+
+// Returns the positions of the villages that have no connection while these towers are down.
+pub fn Network.cut_off(self, down: [TowerId]) -> List<Size> {
+  claim every at, village in @villages { result.has(at) == not @is_connected(village, down) }
+  claim result.is_empty() == @survives(down)
+
+  feeds = @feeds(down)
+  var cut_off = List<Size>()
+  for at, village in @villages {
+    if village.towers.all(tower => feeds[tower] is none) { cut_off.push(at) }
+  }
+
+  cut_off
+}
+
+// Returns a shortest route to the village that avoids these towers, beginning at the village's end.
+pub fn Network.route_to(self, village: Size, down: [TowerId]) -> List<TowerId>? {
+  feeds = @feeds(down)
+  @villages[village].towers
+    .filter(tower => feeds[tower] is not none)
+    .map(tower => route_from(tower, feeds))
+    .min_by(route => route.size)
+}
+
+fn route_from(start: TowerId, feeds: [Feed?]) -> List<TowerId> {
+  var route: List<TowerId> = [start], tower = start
+  while feeds[tower] is some(:tower(source)) {
+    route.push(source)
+    tower = source
+  }
+
+  route
+}

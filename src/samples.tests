@@ -1,0 +1,35 @@
+// Small networks that several modules' tests share.
+import ./network { Equipment, Network, Tower, TowerId, Village }
+
+// A battery rated for 48 hours, with a panel that refills a night's use by late morning.
+pub const usual = Equipment { battery_wh: 2400, load_watts: 50, panel_watts: 500 }
+
+// The towers are named T0, T1 and so on, and the villages V0, V1 and so on.
+pub fn network_of(
+  tower_count: Size,
+  uplinks: [TowerId],
+  links: [(TowerId, TowerId)],
+  villages: [List<TowerId>],
+) -> Network {
+  var towers = List.filled_by(tower_count, id => Tower {
+    name: "T{id}",
+    equipment: usual,
+    has_uplink: uplinks.has(id),
+    links: [],
+  })
+
+  for (a, b) in links {
+    towers[a].links.push(b)
+    towers[b].links.push(a)
+  }
+
+  Network {
+    towers,
+    villages: List.filled_by(villages.size, at => Village { name: "V{at}", towers: villages[at] }),
+  }
+}
+
+// V0 has two routes, T0-T1 and T2-T3. V1 depends on T4, which either route can feed.
+pub fn two_ridges() -> Network {
+  network_of(5, [0, 2], [(0, 1), (2, 3), (1, 4), (3, 4)], [[1, 3], [4]])
+}
