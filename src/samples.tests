@@ -1,4 +1,6 @@
-// Small networks that several modules' tests share.
+// Small networks and forecasts that several modules' tests share.
+import time
+import ./forecast { Forecast, Percent }
 import ./network { Equipment, Network, Tower, TowerId, Village }
 
 // A battery rated for 48 hours, with a panel that refills a night's use by late morning.
@@ -32,4 +34,8 @@ pub fn network_of(
 // V0 has two routes, T0-T1 and T2-T3. V1 depends on T4, which either route can feed.
 pub fn two_ridges() -> Network {
   network_of(5, [0, 2], [(0, 1), (2, 3), (1, 4), (3, 4)], [[1, 3], [4]])
+}
+
+pub fn forecast_of(sun_percent: [Percent]) -> Forecast {
+  Forecast { first_day: time.Date { year: 2027, month: 5, day: 10 }, sun_percent }
 }
