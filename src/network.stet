@@ -1,8 +1,9 @@
 // The map of towers and villages, and which villages stay connected when some towers are down.
 part proofs/search
 
-// A tower's position in `Network.towers`.
+// Positions in `Network.towers` and `Network.villages`.
 pub type TowerId = Size
+pub type VillageId = Size
 
 // The upper limits are far above any real tower's. They catch a wrong unit, and keep sums small.
 pub type Watts = Int where 1 <= it <= 100_000
@@ -111,13 +112,13 @@ fn Network.feeds(self, down: [TowerId]) -> List<Feed?> {
   feeds
 }
 
-// Returns the positions of the villages that have no connection while these towers are down.
-pub fn Network.cut_off(self, down: [TowerId]) -> List<Size> {
+// Returns the villages that have no connection while these towers are down.
+pub fn Network.cut_off(self, down: [TowerId]) -> List<VillageId> {
   claim every at, village in @villages { result.has(at) == not @is_connected(village, down) }
   claim result.is_empty() == @survives(down)
 
   feeds = @feeds(down)
-  var cut_off = List<Size>()
+  var cut_off = List<VillageId>()
   for at, village in @villages {
     if village.towers.all(tower => feeds[tower] is none) { cut_off.push(at) }
   }
@@ -126,7 +127,7 @@ pub fn Network.cut_off(self, down: [TowerId]) -> List<Size> {
 }
 
 // Returns a shortest route to the village that avoids these towers, beginning at the village's end.
-pub fn Network.route_to(self, village: Size, down: [TowerId]) -> List<TowerId>? {
+pub fn Network.route_to(self, village: VillageId, down: [TowerId]) -> List<TowerId>? {
   feeds = @feeds(down)
   @villages[village].towers
     .filter(tower => feeds[tower] is not none)

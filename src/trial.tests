@@ -1,0 +1,92 @@
+import ./forecast { Percent, hour }
+import ./samples { forecast_of, usual }
+
+const noon = 12 * hour
+
+// A pause from noon until 15:30 takes 175 Wh, and the rest of a clear day gives back 185 Wh.
+const last_same_day_resume = 15 * hour + 30
+const sunny: List<Percent> = [100, 100, 100, 100, 100]
+
+fn Trial.hear(edit self, now: Minute, voltage: Millivolts?) -> Order? {
+  @step(now, voltage, usual, forecast_of(sunny))
+}
+
+// Returns a trial whose first order, which lasts until 12:15, has been acknowledged.
+fn begun(kind: Kind) -> Trial {
+  var trial = Trial(0, kind, noon, 25_600)
+  order = PauseOrder { issued: noon, expires: noon + 15 }
+  expect trial.hear(noon, 25_600) == :pause(order)
+  trial.confirm(order)
+  trial
+}
+
+// Runs a trial from noon, in good contact, on a battery that lasts this many hours.
+fn run(kind: Kind, hours: Int, sun: [Percent]) -> Trial {
+  var trial = Trial(0, kind, noon, 25_600), minutes = 0
+  while trial.ending is none {
+    voltage = (25_600 - 2800 * minutes / (hours * 60) + 5) / 10 * 10
+    if trial.step(noon + minutes, voltage, usual, forecast_of(sun)) is some(:pause(order)) {
+      trial.confirm(order)
+    }
+
+    minutes += 5
+  }
+
+  trial
+}
+
+test "a full trial ends one order's length above the floor" {
+  trial = run(:full, 48, sunny)
+  expect trial.ending == :reached_floor
+  expect trial.discharge == Discharge { minutes: 1430, from: 25_600, to: 24_210 }
+}
+
+test "a short trial ends after an hour, with no order reaching past that" {
+  trial = run(:short, 48, sunny)
+  expect trial.ending == :time_up and trial.ordered_until == noon + 60
+  expect trial.discharge?.minutes == 60
+}
+
+test "a failing battery ends even a short trial early" {
+  trial = run(:short, 2, sunny)
+  expect trial.ending == :reached_floor and trial.discharge?.minutes == 20
+}
+
+test "a weak battery stops while today's sun can still refill it" {
+  trial = run(:full, 16, sunny)
+  expect trial.ending == :night_ahead and trial.ordered_until == last_same_day_resume
+}
+
+test "a trial stops if the days ahead couldn't recharge it" {
+  trial = run(:full, 200, [100, 5, 5, 5, 5])
+  expect trial.ending == :too_little_sun and trial.ordered_until == last_same_day_resume
+}
+
+test "a trial carries on through a silence that its order outlasts" {
+  var trial = begun(:full)
+  expect trial.hear(noon + 5, none) is none and trial.hear(noon + 10, none) is none
+  expect trial.hear(noon + 15, 25_590)
+    == :pause(PauseOrder { issued: noon + 15, expires: noon + 30 })
+}
+
+test "a silence that lasts until the expiry ends the trial" {
+  var trial = begun(:full)
+  expect trial.hear(noon + 15, none) is none and trial.ending == :lost_contact
+}
+
+test "an order that wasn't acknowledged spoils later readings, and is still called off" {
+  var trial = begun(:full)
+  expect trial.hear(noon + 15, 25_590) is some(:pause(_))
+  expect trial.hear(noon + 20, 25_600) == :resume
+  expect trial.ending == :lost_contact and trial.discharge?.minutes == 15
+}
+
+test "a tower is recharged only when it's seen full, and no order can still be in force" {
+  var trial = begun(:full)
+  expect not trial.is_recharged(noon + 15, 25_600)
+  trial.stop(:interrupted)
+  expect trial.hear(noon + 5, 25_600) == :resume
+  expect not trial.is_recharged(noon + 10, 25_600)
+  expect not trial.is_recharged(noon + 15, 25_590) and not trial.is_recharged(noon + 15, none)
+  expect trial.is_recharged(noon + 15, 25_600)
+}
