@@ -144,3 +144,13 @@ fn route_from(start: TowerId, feeds: [Feed?]) -> List<TowerId> {
 
   route
 }
+
+// Bringing towers back never cuts a village off.
+pub proof fn fewer_down_is_safe(network: Network, down: [TowerId], fewer: [TowerId]) {
+  require every tower in fewer { down.has(tower) }
+  claim if network.survives(down) { network.survives(fewer) }
+
+  prove every route: Route, end: TowerId {
+    if network.leads_to(route, end, down) { network.leads_to(route, end, fewer) }
+  }
+}
