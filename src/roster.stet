@@ -20,6 +20,8 @@ pub fn Roster.new(take network: Network) -> Roster { Roster { network } }
 
 pub fn Roster.out(self) -> List<TowerId> { @trials.map(trial => trial.tower) }
 
+pub fn Roster.trial_of(self, tower: TowerId) -> Trial { @trials[@position(tower)] }
+
 // Starts a trial, or says why it can't start now.
 pub fn Roster.admit(
   edit self,

@@ -1,0 +1,144 @@
+// Decides at each check which trials start, and keeps what the report needs about every tower.
+import ./battery { Millivolts }
+import ./forecast { Forecast, Minute }
+import ./network { Network, TowerId, VillageId }
+import ./roster { Message, Roster }
+import ./trial { Ending, Kind, Trial, short_trial_minutes }
+
+// Why a tower's trial couldn't start.
+pub type Obstacle =
+  | silent
+  | not_full
+  | no_sun
+  | cuts_off(village: VillageId, out: TowerId)
+  | not_alone(out: TowerId)
+
+// A skipped tower is explained by the latest of the times that it came closest to starting.
+table closeness(obstacle: Obstacle) -> Int {
+  :silent                          => 0
+  :not_full                        => 1
+  :no_sun                          => 2
+  :cuts_off(_, _) or :not_alone(_) => 3
+}
+
+type Progress = waiting(Obstacle) | testing | recharging | recharged(Trial)
+
+pub type Outcome = skipped(Obstacle) | tested(trial: Trial, is_recharged: Bool)
+
+pub type Change = started(Kind) | ended(Ending) | recharged
+pub data Event { at: Minute, tower: TowerId, change: Change }
+
+pub type Campaign {
+  pub readonly roster: Roster,
+  pub readonly forecast: Forecast,
+
+  // For each tower, the villages that have no route without it.
+  pub readonly dependents: List<List<VillageId>>,
+  progress: List<Progress>,
+  events: List<Event> = [],
+}
+
+pub fn Campaign.new(network: Network, forecast: Forecast) -> Campaign {
+  Campaign {
+    roster: Roster(network),
+    forecast,
+    dependents: List.filled_by(network.towers.size, tower => network.cut_off([tower])),
+    progress: List<Progress>.filled(network.towers.size, :waiting(:silent)),
+  }
+}
+
+// Takes in each tower's voltage, or none if it didn't answer, and returns the orders to send.
+pub fn Campaign.check(edit self, now: Minute, voltages: [Millivolts?]) -> List<Message> {
+  claim every message in result { @roster.out().has(message.tower) }
+
+  for trial in @roster.release(now, voltages) {
+    @progress[trial.tower] = :recharged(trial)
+    @events.push(Event { at: now, tower: trial.tower, change: :recharged })
+  }
+
+  for kind in [Kind.short, :full] {
+    for tower in @waiting_for(kind) { @consider(tower, now, voltages[tower]) }
+  }
+
+  messages = @roster.step(now, voltages, @forecast)
+  @note_endings(now)
+  messages
+}
+
+// Records that a message from `check` was acknowledged.
+pub fn Campaign.confirm(edit self, message: Message) {
+  if message.order is :pause(order) { @roster.confirm(message.tower, order) }
+}
+
+pub fn Campaign.is_finished(self) -> Bool { @progress.all(progress => progress is :recharged(_)) }
+
+// Returns what has happened since the last call.
+pub fn Campaign.take_events(edit self) -> List<Event> { replace(edit @events, []) }
+
+pub fn Campaign.outcome(self, tower: TowerId) -> Outcome {
+  match @progress[tower] {
+    :waiting(obstacle) => :skipped(obstacle)
+    :testing | :recharging => :tested(@roster.trial_of(tower), false)
+    :recharged(trial) => :tested(trial, true)
+  }
+}
+
+fn Campaign.kind_for(self, tower: TowerId) -> Kind {
+  if @dependents[tower].is_empty() { :full } else { :short }
+}
+
+fn Campaign.waiting_for(self, kind: Kind) -> List<TowerId> {
+  var towers = List<TowerId>()
+  for tower, progress in @progress {
+    if progress is :waiting(_) and @kind_for(tower) == kind { towers.push(tower) }
+  }
+
+  towers
+}
+
+fn Campaign.consider(edit self, tower: TowerId, now: Minute, voltage: Millivolts?) {
+  if @try_start(tower, now, voltage) is some(obstacle) {
+    if @progress[tower] is :waiting(earlier) and closeness(obstacle) >= closeness(earlier) {
+      @progress[tower] = :waiting(obstacle)
+    }
+  } else {
+    @progress[tower] = :testing
+    @events.push(Event { at: now, tower, change: :started(@kind_for(tower)) })
+  }
+}
+
+fn Campaign.try_start(edit self, tower: TowerId, now: Minute, voltage: Millivolts?) -> Obstacle? {
+  reading = voltage else return :silent
+  if reading < battery.full { return :not_full }
+  if not @has_sun_to_start(tower, now) { return :no_sun }
+
+  // allow(slow-guard): it costs less than the search for routes that comes after it.
+  match try @roster.admit(tower, @kind_for(tower), now, reading) {
+    :cuts_off(village) => :cuts_off(village, @blocker(tower, village))
+    :not_alone => :not_alone(@roster.trials[0].tower)
+  }
+}
+
+// Nothing is known yet of the battery's health. So the sun has to make up for the first hour before
+// the battery sinks any further, and a short trial leaves it as ready for the night as it was.
+fn Campaign.has_sun_to_start(self, tower: TowerId, now: Minute) -> Bool {
+  equipment = @roster.network.towers[tower].equipment
+  @forecast.deepest_drain(equipment, now, now + short_trial_minutes) == short_trial_minutes
+}
+
+// Finds a tower that's out, on the route that the village would need without this one.
+fn Campaign.blocker(self, tower: TowerId, village: VillageId) -> TowerId {
+  route = @roster.network.route_to(village, [tower])
+    else panic("a tower that waits for a full trial has an alternative route")
+  out = @roster.out()
+  route.first_where(other => out.has(other)) else panic("the roster found every route blocked")
+}
+
+fn Campaign.note_endings(edit self, now: Minute) {
+  for trial in @roster.trials {
+    if @progress[trial.tower] is :testing and trial.ending is some(ending) {
+      @progress[trial.tower] = :recharging
+      @events.push(Event { at: now, tower: trial.tower, change: :ended(ending) })
+    }
+  }
+}

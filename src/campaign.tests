@@ -1,0 +1,64 @@
+import ./forecast { Percent, hour }
+import ./samples { forecast_of, network_of, two_ridges }
+
+const noon = 12 * hour
+const full: Millivolts? = 25_600
+const low: Millivolts? = 25_000
+
+fn sunny_week(network: Network) -> Campaign { Campaign(network, forecast_of([100; 7])) }
+
+// Makes a check in which every order is acknowledged.
+fn Campaign.hear(edit self, now: Minute, voltages: [Millivolts?]) {
+  for message in @check(now, voltages) { @confirm(message) }
+}
+
+fn Campaign.started(edit self) -> List<TowerId> {
+  @take_events().filter(event => event.change is :started(_)).map(event => event.tower)
+}
+
+fn two_uplinks() -> Network { network_of(2, [0, 1], [], [[0, 1]]) }
+
+test "full trials start together until a village would be at risk" {
+  var campaign = sunny_week(network_of(4, [0, 2], [(0, 1), (2, 3)], [[1, 3]]))
+  campaign.hear(noon, [full; 4])
+  expect campaign.started() == [0, 1]
+  expect campaign.outcome(2) == :skipped(:cuts_off(0, 1))
+}
+
+test "a short trial goes first, and alone" {
+  var campaign = sunny_week(two_ridges())
+  campaign.hear(noon, [full; 5])
+  expect campaign.take_events() == [Event { at: noon, tower: 4, change: :started(:short) }]
+}
+
+test "a trial needs an answer, a full battery and enough of the day's sun" {
+  var campaign = sunny_week(two_uplinks())
+  campaign.hear(noon, [none, low])
+  expect campaign.outcome(0) == :skipped(:silent) and campaign.outcome(1) == :skipped(:not_full)
+
+  campaign.hear(16 * hour, [full, low])
+  expect campaign.outcome(0) == :skipped(:no_sun)
+}
+
+test "a skipped tower is explained by the closest that it came" {
+  var campaign = sunny_week(two_uplinks())
+  campaign.hear(noon, [full, full])
+  campaign.hear(noon + 5, [full, none])
+  expect campaign.outcome(1) == :skipped(:cuts_off(0, 0))
+}
+
+test "a tower that's lost stays out until it's seen full, and then the next one starts" {
+  var campaign = sunny_week(two_uplinks())
+  campaign.hear(noon, [full, full])
+  expect campaign.started() == [0]
+
+  campaign.hear(noon + 15, [none, full])
+  expect campaign.take_events()
+    == [Event { at: noon + 15, tower: 0, change: :ended(:lost_contact) }]
+  campaign.hear(noon + 20, [low, full])
+  expect campaign.started() == [] and campaign.outcome(0) is :tested(_, false)
+
+  campaign.hear(noon + 25, [full, full])
+  expect campaign.started() == [1] and campaign.outcome(0) is :tested(_, true)
+  expect not campaign.is_finished()
+}
