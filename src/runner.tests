@@ -1,0 +1,113 @@
+// Whole campaigns against the simulated towers, with the watchdog looking on.
+import time
+import ./forecast { Forecast, Percent }
+import ./mountain { Conditions, Mountain, Silence }
+import ./network { Network, TowerId }
+import ./radio { Radio }
+import ./samples { forecast_of, network_of, two_ridges }
+import ./simulator { SimulatedRadio, World }
+import ./watchdog { Watchdog }
+import ./trial
+
+data Finished { campaign: Campaign, most_out: Int }
+
+// Runs a campaign, and checks that each estimate's range holds the battery's real endurance.
+fn run_watched(network: Network, forecast: Forecast, conditions: Conditions) -> Finished {
+  var campaign = Campaign(network, forecast)
+  var watchdog = Watchdog(network, is_sun_as_forecast: conditions.sun_percent.is_empty())
+  with World = Mountain(network, forecast, conditions) {
+    with Radio = SimulatedRadio {} {
+      run(edit campaign, now => watchdog.advance_to(now), _ => {})
+    }
+
+    for tower in 0..network.towers.size { expect not World.is_paused(tower) }
+  }
+
+  for id, tower in network.towers {
+    :tested(trial, _) = campaign.outcome(id) else continue
+    expect trial.ending is not none
+    if trial.discharge is some(discharge) and discharge.estimate() is some(estimate) {
+      health = conditions.health_percent.get(tower.name) else 100
+      expect estimate.at_least * 100 <= 48 * 60 * health <= estimate.at_most * 100
+    }
+  }
+
+  Finished { campaign, most_out: watchdog.most_out }
+}
+
+fn Finished.ending(self, tower: TowerId) -> trial.Ending? {
+  if @campaign.outcome(tower) is :tested(tested, _) { tested.ending } else { none }
+}
+
+fn silence(tower: Int, start: Int, minutes: Size) -> Silence {
+  Silence {
+    tower: "T{tower}",
+    date: time.Date { year: 2027, month: 5, day: 10 + start / 1440 },
+    time: time.TimeOfDay.from_ms_since_midnight(start % 1440 * 60_000),
+    minutes,
+  }
+}
+
+test "in good weather every tower is tested, some of them together" {
+  finished = run_watched(two_ridges(), forecast_of([100; 8]), Conditions {})
+  expect finished.campaign.is_finished() and finished.most_out == 2
+  for tower in 0..4 { expect finished.ending(tower) == :reached_floor }
+  expect finished.ending(4) == :time_up
+}
+
+// The battery lasts two hours, and its tower goes silent for good after each check in turn.
+test "a failing battery stays above its floor, whenever contact is lost" {
+  conditions = Conditions {
+    health_percent: Map.of_pairs([("T0", 4)]),
+    silences: [silence(0, 7 * 60 + each(0..18) * 5, 1440)],
+  }
+
+  towers: List<TowerId> = each([0], [0, 1])
+  finished = run_watched(network_of(2, [0, 1], [], [towers]), forecast_of([100]), conditions)
+  expect finished.ending(0) != :time_up
+}
+
+type Spot = Int where 0 <= it < 5
+type Sun = List<Percent> where 1 <= it.size <= 4
+
+// Each link is there or not, and each village has two towers, which may be the same one.
+data Landscape {
+  links: [Bool; 10],
+  second_uplink: Spot,
+  villages: [(Spot, Spot); 2],
+  health: [Wear; 5],
+  clouds: Sun,
+  surprise_sun: Sun?,
+  silences: List<(Spot, Daytime, u8)>,
+}
+
+type Wear = Int where 0 <= it <= 97  // Even the worst lasts the hour that the rules assume.
+type Daytime = Int where 9 * 60 <= it <= 40 * 60
+
+fn Landscape.network(self) -> Network {
+  var pairs = List<(TowerId, TowerId)>(), at = 0
+  for a in 0..5 {
+    for b in 0..a {
+      if @links[at] or b == a - 1 { pairs.push((a, b)) }  // A chain keeps every tower connected.
+      at += 1
+    }
+  }
+
+  network_of(5, [0, @second_uplink], pairs, @villages.map(((a, b)) => List<TowerId>() + [a, b]))
+}
+
+test "the rules hold on any map, in any weather, with any batteries" (landscape: Landscape) {
+  var conditions = Conditions { sun_percent: landscape.surprise_sun else [] }
+  for tower, wear in landscape.health { conditions.health_percent["T{tower}"] = 100 - wear }
+  for (tower, start, minutes) in landscape.silences {
+    conditions.silences.push(silence(tower, start, minutes))
+  }
+
+  forecast = forecast_of(landscape.clouds.map(cloud => 100 - cloud))
+  _ = run_watched(landscape.network(), forecast, conditions)
+}
+
+test "the rules hold when calls are lost, late or out of order" {
+  network = network_of(3, [0, 1], [(0, 2), (1, 2)], [[0, 1], [2]])
+  _ = simulate(() => run_watched(network, forecast_of([100]), Conditions {}))
+}

@@ -1,0 +1,72 @@
+// Watches the simulated towers minute by minute, and fails the test if a rule in NOTES.md is
+// broken. It's written from those rules, and uses none of the planner's code or constants.
+import ./forecast { Minute }
+import ./network { Network }
+import ./simulator { World }
+
+pub type Watchdog {
+  network: Network,
+  is_sun_as_forecast: Bool,
+  is_out: List<Bool>,
+  minutes_paused: List<Int>,
+  now: Minute = 0,
+  pub readonly most_out: Int = 0,
+}
+
+pub fn Watchdog.new(network: Network, is_sun_as_forecast: Bool) -> Watchdog {
+  Watchdog {
+    network,
+    is_sun_as_forecast,
+    is_out: List.filled(network.towers.size, false),
+    minutes_paused: List.filled(network.towers.size, 0),
+  }
+}
+
+pub fn Watchdog.advance_to(edit self, until: Minute) {
+  while @now < until {
+    was_paused = List.filled_by(@is_out.size, tower => World.is_paused(tower))
+    @check_roster(was_paused)
+
+    @now += 1
+    World.advance_to(@now)
+    for tower, is_paused in was_paused { @check_battery(tower, is_paused) }
+  }
+}
+
+fn Watchdog.check_roster(edit self, is_paused: [Bool]) {
+  for tower in 0..is_paused.size {
+    if is_paused[tower] and not @is_out[tower] {
+      @is_out[tower] = true
+      out_count = @is_out.count(is_out => is_out)
+      expect out_count == 1 or is_everyone_connected(@network, @is_out)
+      @most_out = max(@most_out, out_count)
+    }
+  }
+}
+
+fn Watchdog.check_battery(edit self, tower: Int, was_paused: Bool) {
+  microvolts = World.microvolts(tower)
+  if was_paused {
+    @minutes_paused[tower] += 1
+    expect microvolts >= 24_200_000
+    if @minutes_paused[tower] > 60 or microvolts < 24_800_000 {
+      expect is_everyone_connected(@network, List.filled_by(@is_out.size, other => other == tower))
+    }
+  } else if microvolts >= 25_595_000 {  // The meter shows this as full.
+    @is_out[tower] = false
+  }
+
+  if @is_sun_as_forecast and @is_out[tower] { expect microvolts >= 23_400_000 }
+}
+
+fn is_everyone_connected(network: Network, is_down: [Bool]) -> Bool {
+  var is_online = List.filled(is_down.size, false)
+  for _ in network.towers {
+    for id, tower in network.towers {
+      is_online[id] =
+        not is_down[id] and (tower.has_uplink or tower.links.any(link => is_online[link]))
+    }
+  }
+
+  network.villages.all(village => village.towers.any(tower => is_online[tower]))
+}
