@@ -1,23 +1,74 @@
-// battery-trials MAP
+// battery-trials MAP FORECAST [--conditions FILE]
+//
+// Runs battery trials at simulated towers. It logs each event to standard error, and prints the
+// report to standard output.
 import cli
 import io
+import json
+import ./campaign { Campaign }
+import ./forecast { Forecast }
 import ./map_file
+import ./mountain { Conditions, Mountain }
+import ./radio { Radio }
+import ./report
+import ./runner
+import ./simulator { SimulatedRadio, World }
 
-// Lists the towers that have no alternative route.
+// Tests how long each relay tower can run on its battery, without putting a village at risk.
 data Options {
-  map: cli.File,  // the towers, their links and the villages, as JSON
+  map: cli.File,          // the towers, their links and the villages
+  forecast: cli.File,     // each day's expected sunshine; the trials fit into these days
+  conditions: cli.File?,  // the simulated batteries' health, radio silences and real weather
+  quiet: Bool,            // don't log the events
 }
 
-Options is cli.Cli { map as "MAP" }
+Options is cli.Cli {
+  map as "MAP", forecast as "FORECAST", conditions as "--conditions FILE", quiet as "-q --quiet"
+}
+
+type BadInput { message: LogLine }
+
+// Reads a file and parses it, and names the file in any failure.
+fn load<T: Owned, E: Shown>(file: cli.File, parse: fn([u8]) -> T fails E) -> T {
+  source = io.read(file.path()) catch e { fail BadInput { message: "{e}" } }
+  parse(source) catch e { fail BadInput { message: "{file.path()}: {e}" } }
+}
+
+fn prepare(options: Options) -> (Campaign, Mountain) {
+  network = load(options.map, source => map_file.parse(source))
+  forecast = load(options.forecast, source => json.decode_strict<Forecast>(source))
+  mountain = if options.conditions is some(file) {
+    load(file, source => Mountain(network, forecast, json.decode_strict<Conditions>(source)))
+  } else {
+    Mountain(network, forecast, Conditions {}) catch _ { panic("no conditions name no towers") }
+  }
+
+  (Campaign(network, forecast), mountain)
+}
+
+fn run_trials(edit campaign: Campaign, take mountain: Mountain, options: Options) {
+  with World = take mountain {
+    with Radio = SimulatedRadio {} {
+      runner.run(
+        edit campaign,
+        now => World.advance_to(now),
+        line => {
+          if not options.quiet { io.print_error(line) }
+        },
+      )
+    }
+  }
+}
 
 fn main() -> u8 {
   options = cli.read<Options>("battery-trials") catch e { return cli.report(e) }
-  network = map_file.parse(io.read(options.map.path())) catch e {
-    return io.report(2, "battery-trials: {e}")
+  var (campaign, mountain) = prepare(options) catch e {
+    return io.report(2, "battery-trials: {e.message}")
   }
 
-  for id, tower in network.towers {
-    if not network.cut_off([id]).is_empty() { Console.print(tower.name) }
+  run_trials(edit campaign, mountain, options)
+  io.write_stdout(report.render(campaign)) catch e {
+    return io.report(3, "battery-trials: the report was lost: {e}")
   }
 
   0

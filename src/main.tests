@@ -1,17 +1,90 @@
 // These tests run the real main on a simulated machine.
-import server/scenarios { CommandResult, run_command }
+import server/scenarios { CommandResult, run_command, write_file }
 
-const example_map: [u8] = embed "../examples/map.json"
+const one_tower = """
+  \{
+    "towers": [
+      \{"name": "Mohare", "uplink": true, "battery_wh": 2400, "load_watts": 50, "panel_watts": 500}
+    ],
+    "links": [],
+    "villages": [\{"name": "Nangi", "towers": ["Mohare"]}]
+  }
+  """
+
+const worn = """
+  \{
+    "health_percent": \{"Mohare": 50},
+    "silences": [\{"tower": "Mohare", "date": "2027-05-10", "time": "09:00", "minutes": 30}],
+    "sun_percent": [100]
+  }
+  """
 
 fn with_tool(scene: fn()) {
-  scenarios.run(main, autostart: false, () => {
-    scenarios.write_file("map.json", example_map)
-    scene()
+  files: [(Str, [u8])] = [
+    ("map", one_tower),
+    ("forecast", `{"first_day": "2027-05-10", "sun_percent": [100]}`),
+    ("worn", worn),
+  ]
+  scenarios.run(main, autostart: false, files: files, scene)
+}
+
+with scenarios
+
+test "events go to standard error, and the report to standard output" {
+  with_tool(() => {
+    report = """
+      Battery endurance, weakest first
+      #  Tower   Hours      Range  Of rating  Trial  Started                   Measured
+      1  Mohare   46.7  40.0-56.0        97%  short  2027-05-10 08:45  1h00m to 25.54 V
+
+      Shortened
+        Mohare: Short trial only, as there's no other route to Nangi.
+
+      """
+    log = """
+      2027-05-10 08:45  Mohare: short trial started
+      2027-05-10 09:45  Mohare: trial ended: its hour was up
+      2027-05-10 09:55  Mohare: full again
+
+      """
+    expect run_command("map forecast") == CommandResult { stdout: report, stderr: log }
+    expect run_command("map forecast --quiet") == CommandResult { stdout: report }
   })
 }
 
-test "it lists the towers that have no alternative route" with scenarios {
+test "the simulated conditions show up in the report" {
   with_tool(() => {
-    expect run_command("map.json") == CommandResult { stdout: "Khopra\nChhomrong\n" }
+    run = run_command("map forecast --conditions worn")
+    expect run.exit_code == 0 and run.stdout.contains("with 0h10m measured: contact was lost")
+  })
+}
+
+fn refused(message: Str) -> CommandResult {
+  CommandResult { exit_code: 2, stderr: "battery-trials: {message}\n" }
+}
+
+test "bad input is refused with the file's name, before any trial" {
+  with_tool(() => {
+    expect run_command("map").exit_code == 2
+    expect run_command("map gone") == refused(`"gone": no such file or folder`)
+
+    write_file("bad", one_tower.replace("true", "false"))
+    expect run_command("bad forecast")
+      == refused(`"bad": the village Nangi has no route to an uplink`)
+
+    write_file("bad", `{"first_day": "2027-05-10", "sun_percent": [120]}`)
+    expect run_command("map bad") == refused(`"bad": "sun_percent[0]": must be 0 to 100`)
+
+    write_file("bad", worn.replace("Mohare", "Beni"))
+    expect run_command("map forecast --conditions bad")
+      == refused(`"bad": the map has no tower named Beni`)
+  })
+}
+
+test "a report that nobody reads is said to be lost" {
+  with_tool(() => {
+    process = scenarios.start_command("map forecast")
+    process.close_output()
+    expect process.wait_for_exit(1m) == 3
   })
 }

@@ -1,12 +1,13 @@
 // Runs a campaign over the radio.
-import ./campaign { Campaign, Event }
+import ./campaign { Campaign }
 import ./forecast { Minute }
 import ./radio
+import ./report
 
 const minutes_between_checks = 5
 
 // Makes checks until every tower is done or the forecast ends. `wait_until` lets the time pass.
-pub fn run(edit campaign: Campaign, wait_until: fn(Minute), log: fn(Event)) {
+pub fn run(edit campaign: Campaign, wait_until: fn(Minute), log: fn(Str)) {
   for now in 0..=campaign.forecast.end() by minutes_between_checks {
     wait_until(now)
     voltages = radio.survey(campaign.roster.network.towers.size)
@@ -15,7 +16,7 @@ pub fn run(edit campaign: Campaign, wait_until: fn(Minute), log: fn(Event)) {
       if is_acknowledged { campaign.confirm(messages[at]) }
     }
 
-    for event in campaign.take_events() { log(event) }
+    for event in campaign.take_events() { log(report.event_line(campaign, event)) }
     if campaign.is_finished() { break }
   }
 }

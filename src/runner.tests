@@ -26,7 +26,7 @@ fn run_watched(network: Network, forecast: Forecast, conditions: Conditions) -> 
   for id, tower in network.towers {
     :tested(trial, _) = campaign.outcome(id) else continue
     expect trial.ending is not none
-    if trial.discharge is some(discharge) and discharge.estimate() is some(estimate) {
+    if trial.estimate() is some(estimate) {
       health = conditions.health_percent.get(tower.name) else 100
       expect estimate.at_least * 100 <= 48 * 60 * health <= estimate.at_most * 100
     }

@@ -1,5 +1,5 @@
 // One tower's trial, from its first pause order until its battery is full again.
-import ./battery { Discharge, Millivolts }
+import ./battery { Discharge, Estimate, Millivolts }
 import ./forecast { Forecast, Minute }
 import ./network { Equipment, TowerId, VillageId }
 
@@ -134,3 +134,5 @@ pub fn Trial.is_recharged(self, now: Minute, voltage: Millivolts?) -> Bool {
     and voltage is some(reading)
     and reading >= battery.full
 }
+
+pub fn Trial.estimate(self) -> Estimate? { (try @discharge).estimate() }

@@ -5,6 +5,6 @@ set -e
 "$PROGRAM" --help | grep -q usage
 
 code=0
-"$PROGRAM" missing.json 2> err || code=$?
+"$PROGRAM" missing.json missing.json 2> err || code=$?
 [ "$code" = 2 ]
 grep -q 'no such file or folder' err

@@ -1,0 +1,139 @@
+// Puts a campaign into words: a line for each event, and the report at the end.
+import unicode
+import ./battery { Estimate, Millivolts }
+import ./campaign { Campaign, Event, Obstacle }
+import ./network { TowerId, VillageId }
+import ./trial { Ending, Trial }
+
+data Ranked { trial: Trial, estimate: Estimate }
+
+pub fn event_line(campaign: Campaign, event: Event) -> Text {
+  what = match event.change {
+    :started(kind) => "{kind.name} trial started"
+    :ended(ending) => "trial ended: {ending_reason(campaign, ending)}"
+    :recharged => "full again"
+  }
+
+  "{campaign.forecast.label(event.at)}  {tower_name(campaign, event.tower)}: {what}"
+}
+
+pub fn render(campaign: Campaign) -> Text {
+  var ranked = List<Ranked>()
+  var shortened = List<Text>(), skipped = List<Text>(), not_recharged = List<Text>()
+  for id, tower in campaign.roster.network.towers {
+    match campaign.outcome(id) {
+      :skipped(obstacle) => skipped.push("{tower.name}: {skip_reason(campaign, obstacle)}.")
+      :tested(trial, is_recharged) => {
+        if trial.estimate() is some(estimate) { ranked.push(Ranked { trial, estimate }) }
+        remarks = remarks_on(campaign, trial)
+        if not remarks.is_empty() { shortened.push("{tower.name}: {remarks.join(" ")}") }
+        if not is_recharged {
+          expiry = campaign.forecast.label(trial.ordered_until)
+          not_recharged.push("{tower.name}: No pause order lasts past {expiry}.")
+        }
+      }
+    }
+  }
+
+  ranked.sort_by(row => row.estimate.likely)
+  ranking(campaign, ranked)
+    + section("Shortened", shortened)
+    + section("Skipped", skipped)
+    + section("Not seen full again, so check these", not_recharged)
+}
+
+fn ranking(campaign: Campaign, ranked: [Ranked]) -> Text {
+  if ranked.is_empty() { return "No battery's endurance could be estimated.\n" }
+
+  var rows: List<List<Text>> = [
+    ["#", "Tower", "Hours", "Range", "Of rating", "Trial", "Started", "Measured"],
+  ]
+  for at, Ranked { trial, estimate } in ranked {
+    tower = campaign.roster.network.towers[trial.tower]
+    seen = trial.discharge else panic("an estimate comes from a discharge")
+    rated_minutes = F64(tower.equipment.battery_wh * 60) / F64(tower.equipment.load_watts)
+    rows.push([
+      "{at + 1}",
+      tower.name,
+      tenths((estimate.likely + 3) / 6),
+      "{tenths(estimate.at_least / 6)}-{tenths(estimate.at_most.ceil_div(6))}",
+      "{(100.0 * F64(estimate.likely) / rated_minutes).to_fixed(0)}%",
+      "{trial.kind.name}",
+      campaign.forecast.label(trial.started),
+      "{duration(seen.minutes)} to {volts(seen.to)}",
+    ])
+  }
+
+  "Battery endurance, weakest first\n"
+    + unicode.format_table(rows, [:right, :left, :right, :right, :right, :left, :left, :right])
+}
+
+fn section(title: Str, lines: [Text]) -> Text {
+  if lines.is_empty() { "" } else { "\n{title}\n{lines.map(line => "  {line}\n").join("")}" }
+}
+
+// Returns a sentence for each way in which this fell short of a full trial that reached its floor.
+fn remarks_on(campaign: Campaign, trial: Trial) -> List<Text> {
+  var remarks = List<Text>()
+  if trial.kind is :short {
+    villages = campaign.dependents[trial.tower].map(village => village_name(campaign, village))
+    remarks.push("Short trial only, as there's no other route to {villages.join(", ")}.")
+  }
+
+  ending = trial.ending else panic("every trial has ended by the time of the report")
+  planned: Ending = if trial.kind is :short { :time_up } else { :reached_floor }
+  if ending != planned {
+    measured = if trial.discharge is some(seen) {
+      "with {duration(seen.minutes)} measured"
+    } else {
+      "with nothing measured"
+    }
+
+    remarks.push("Ended early, {measured}: {ending_reason(campaign, ending)}.")
+  }
+
+  if trial.estimate() is none {
+    remarks.push("It isn't ranked, since the meter showed no clear fall in voltage.")
+  }
+
+  remarks
+}
+
+fn ending_reason(campaign: Campaign, ending: Ending) -> Text {
+  match ending {
+    :reached_floor => "the voltage came down to the safe floor"
+    :time_up => "its hour was up"
+    :lost_contact => "contact was lost"
+    :too_little_sun => "the sunshine in the forecast couldn't have made up for any more"
+    :night_ahead => "the battery needed the rest of its charge to last until the sun returned"
+    :needed_by(village) =>
+      "{village_name(campaign, village)} came to depend on it when another tower went silent"
+    :interrupted => "the command was interrupted"
+  }
+}
+
+fn skip_reason(campaign: Campaign, obstacle: Obstacle) -> Text {
+  match obstacle {
+    :silent => "It never answered"
+    :not_full => "Its battery was never seen full, so check its panel"
+    :no_sun => "Whenever it was full, too little sun was forecast to make up for a trial that day"
+    :cuts_off(village, out) => "When it was last ready, {village_name(campaign, village)} couldn't"
+      + " have done without it and the towers then out, such as {tower_name(campaign, out)}"
+    :not_alone(out) => "It has no alternative route, so it has to be tested alone. When it was last"
+      + " ready, {tower_name(campaign, out)} was out"
+  }
+}
+
+fn tower_name(campaign: Campaign, tower: TowerId) -> Text {
+  campaign.roster.network.towers[tower].name
+}
+
+fn village_name(campaign: Campaign, village: VillageId) -> Text {
+  campaign.roster.network.villages[village].name
+}
+
+fn tenths(count: Int) -> Text { "{count / 10}.{count % 10}" }
+
+fn duration(minutes: Int) -> Text { "{minutes / 60}h{(minutes % 60).zero_pad(2)}m" }
+
+fn volts(voltage: Millivolts) -> Text { "{(F64(voltage) / 1000.0).to_fixed(2)} V" }
