@@ -1,6 +1,6 @@
 // Decides at each check which trials start, and keeps what the report needs about every tower.
 import ./battery { Millivolts }
-import ./forecast { Forecast, Minute }
+import ./forecast { Forecast, Minute, day }
 import ./network { Network, TowerId, VillageId }
 import ./roster { Message, Roster }
 import ./trial { Ending, Kind, Trial, short_trial_minutes }
@@ -10,15 +10,16 @@ pub type Obstacle =
   | silent
   | not_full
   | no_sun
+  | gave_way
   | cuts_off(village: VillageId, out: TowerId)
   | not_alone(out: TowerId)
 
 // A skipped tower is explained by the latest of the times that it came closest to starting.
 table closeness(obstacle: Obstacle) -> Int {
-  :silent                          => 0
-  :not_full                        => 1
-  :no_sun                          => 2
-  :cuts_off(_, _) or :not_alone(_) => 3
+  :silent                                       => 0
+  :not_full                                     => 1
+  :no_sun                                       => 2
+  :gave_way or :cuts_off(_, _) or :not_alone(_) => 3
 }
 
 type Progress = waiting(Obstacle) | testing | recharging | recharged(Trial)
@@ -35,6 +36,7 @@ pub type Campaign {
   // For each tower, the villages that have no route without it.
   pub readonly dependents: List<List<VillageId>>,
   progress: List<Progress>,
+  last_short_start: Minute = 0,
   events: List<Event> = [],
 }
 
@@ -103,6 +105,7 @@ fn Campaign.consider(edit self, tower: TowerId, now: Minute, voltage: Millivolts
     }
   } else {
     @progress[tower] = :testing
+    if @kind_for(tower) is :short { @last_short_start = now }
     @events.push(Event { at: now, tower, change: :started(@kind_for(tower)) })
   }
 }
@@ -111,6 +114,7 @@ fn Campaign.try_start(edit self, tower: TowerId, now: Minute, voltage: Millivolt
   reading = voltage else return :silent
   if reading < battery.full { return :not_full }
   if not @has_sun_to_start(tower, now) { return :no_sun }
+  if @kind_for(tower) is :full and @is_turn_of_short_trials(now) { return :gave_way }
 
   // allow(slow-guard): it costs less than the search for routes that comes after it.
   match try @roster.admit(tower, @kind_for(tower), now, reading) {
@@ -124,6 +128,13 @@ fn Campaign.try_start(edit self, tower: TowerId, now: Minute, voltage: Millivolt
 fn Campaign.has_sun_to_start(self, tower: TowerId, now: Minute) -> Bool {
   equipment = @roster.network.towers[tower].equipment
   @forecast.deepest_drain(equipment, now, now + short_trial_minutes) == short_trial_minutes
+}
+
+// A short trial needs the network to itself, so full trials that overlap for days would starve the
+// towers that matter most. Full trials hold back, but not for a tower that never gets ready, and
+// not for more than half of the time.
+fn Campaign.is_turn_of_short_trials(self, now: Minute) -> Bool {
+  now < min(@last_short_start + day, @forecast.end() / 2) and not @waiting_for(:short).is_empty()
 }
 
 // Finds a tower that's out, on the route that the village would need without this one.

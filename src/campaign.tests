@@ -31,6 +31,26 @@ test "a short trial goes first, and alone" {
   expect campaign.take_events() == [Event { at: noon, tower: 4, change: :started(:short) }]
 }
 
+test "full trials hold back for a short one that isn't ready, but only for a day" {
+  var campaign = sunny_week(two_ridges())
+  campaign.hear(noon, [full, full, full, full, low])
+  expect campaign.outcome(0) == :skipped(:gave_way)
+  campaign.hear(day + noon, [full, full, full, full, low])
+  expect campaign.started() == [0, 1]
+}
+
+test "each short trial earns the next another day, in the first half of the forecast" {
+  days = each(2, 7)
+  network = network_of(3, [0, 1, 2], [], [[0], [1]])
+  var campaign = Campaign(network, forecast_of(List<Percent>.filled(days, 100)))
+  campaign.hear(noon, [full, low, full])
+  campaign.hear(noon + 15, [none, low, full])
+  expect campaign.started() == [0]
+
+  campaign.hear(day + noon - 5, [full, low, full])
+  expect campaign.started().has(2) == (days == 2)
+}
+
 test "a trial needs an answer, a full battery and enough of the day's sun" {
   var campaign = sunny_week(two_uplinks())
   campaign.hear(noon, [none, low])
