@@ -5,13 +5,16 @@ import ./network { Network, TowerId, VillageId }
 import ./roster { Message, Roster }
 import ./trial { Ending, Kind, Trial, short_trial_minutes }
 
+// A missed check or two is usually just the radio, and no reason to end another tower's trial.
+const minutes_until_presumed_dark = 15
+
 // Why a tower's trial couldn't start.
 pub type Obstacle =
   | silent
   | not_full
   | no_sun
   | gave_way
-  | cuts_off(village: VillageId, out: TowerId)
+  | cuts_off(village: VillageId, missing: TowerId)
   | not_alone(out: TowerId)
 
 // A skipped tower is explained by the latest of the times that it came closest to starting.
@@ -36,6 +39,7 @@ pub type Campaign {
   // For each tower, the villages that have no route without it.
   pub readonly dependents: List<List<VillageId>>,
   progress: List<Progress>,
+  last_heard: List<Minute>,
   last_short_start: Minute = 0,
   events: List<Event> = [],
 }
@@ -46,6 +50,7 @@ pub fn Campaign.new(network: Network, forecast: Forecast) -> Campaign {
     forecast,
     dependents: List.filled_by(network.towers.size, tower => network.cut_off([tower])),
     progress: List<Progress>.filled(network.towers.size, :waiting(:silent)),
+    last_heard: List<Minute>.filled(network.towers.size, 0),
   }
 }
 
@@ -53,11 +58,16 @@ pub fn Campaign.new(network: Network, forecast: Forecast) -> Campaign {
 pub fn Campaign.check(edit self, now: Minute, voltages: [Millivolts?]) -> List<Message> {
   claim every message in result { @roster.out().has(message.tower) }
 
+  for tower, voltage in voltages {
+    if voltage is not none { @last_heard[tower] = now }
+  }
+
   for trial in @roster.release(now, voltages) {
     @progress[trial.tower] = :recharged(trial)
     @events.push(Event { at: now, tower: trial.tower, change: :recharged })
   }
 
+  @stop_needed_trials(now)
   for kind in [Kind.short, :full] {
     for tower in @waiting_for(kind) { @consider(tower, now, voltages[tower]) }
   }
@@ -114,11 +124,22 @@ fn Campaign.try_start(edit self, tower: TowerId, now: Minute, voltage: Millivolt
   reading = voltage else return :silent
   if reading < battery.full { return :not_full }
   if not @has_sun_to_start(tower, now) { return :no_sun }
-  if @kind_for(tower) is :full and @is_turn_of_short_trials(now) { return :gave_way }
+  if @kind_for(tower) is :full {
+    if @is_turn_of_short_trials(now) { return :gave_way }
+
+    // A tower that doesn't answer may be dark, so it's no use as an alternative route.
+    silent = @silent_for(1, now)
+    if not silent.is_empty() {
+      out = @roster.out()
+      if @roster.network.depending_on(out + [tower], silent).first() is some(village) {
+        return @blocked(tower, village, out + silent)
+      }
+    }
+  }
 
   // allow(slow-guard): it costs less than the search for routes that comes after it.
   match try @roster.admit(tower, @kind_for(tower), now, reading) {
-    :cuts_off(village) => :cuts_off(village, @blocker(tower, village))
+    :cuts_off(village) => @blocked(tower, village, @roster.out())
     :not_alone => :not_alone(@roster.trials[0].tower)
   }
 }
@@ -137,12 +158,35 @@ fn Campaign.is_turn_of_short_trials(self, now: Minute) -> Bool {
   now < min(@last_short_start + day, @forecast.end() / 2) and not @waiting_for(:short).is_empty()
 }
 
-// Finds a tower that's out, on the route that the village would need without this one.
-fn Campaign.blocker(self, tower: TowerId, village: VillageId) -> TowerId {
+// Names one of the missing towers, on the route that the village would need without this one.
+fn Campaign.blocked(self, tower: TowerId, village: VillageId, missing: [TowerId]) -> Obstacle {
   route = @roster.network.route_to(village, [tower])
     else panic("a tower that waits for a full trial has an alternative route")
-  out = @roster.out()
-  route.first_where(other => out.has(other)) else panic("the roster found every route blocked")
+  blocker = route.first_where(other => missing.has(other)) else panic("every route is blocked")
+  :cuts_off(village, blocker)
+}
+
+// Ends the full trials along a village's remaining route, if its others have gone silent.
+fn Campaign.stop_needed_trials(edit self, now: Minute) {
+  silent = @silent_for(minutes_until_presumed_dark, now)
+  if silent.is_empty() { return }
+  for village in @roster.network.depending_on(@roster.out(), silent) {
+    route = @roster.network.route_to(village, silent) else panic("the village is connected")
+    for tower in route {
+      if @progress[tower] is :testing and @kind_for(tower) is :full {
+        @roster.stop(tower, :needed_by(village))
+      }
+    }
+  }
+}
+
+fn Campaign.silent_for(self, minutes: Int, now: Minute) -> List<TowerId> {
+  var towers = List<TowerId>()
+  for tower, heard in @last_heard {
+    if now - heard >= minutes { towers.push(tower) }
+  }
+
+  towers
 }
 
 fn Campaign.note_endings(edit self, now: Minute) {

@@ -82,3 +82,28 @@ test "a tower that's lost stays out until it's seen full, and then the next one 
   expect campaign.started() == [1] and campaign.outcome(0) is :tested(_, true)
   expect not campaign.is_finished()
 }
+
+test "a silent tower doesn't count as an alternative route" {
+  var campaign = sunny_week(two_uplinks())
+  campaign.hear(noon, [full, none])
+  expect campaign.outcome(0) == :skipped(:cuts_off(0, 1))
+}
+
+test "a village that's beyond help doesn't hold up trials elsewhere" {
+  var campaign = sunny_week(network_of(3, [0, 1, 2], [], [[0, 1], [2]]))
+  campaign.hear(day + noon, [full, full, none])
+  expect campaign.started() == [0]
+}
+
+test "a trial ends when a village's other route has been silent for 15 minutes" {
+  var campaign = sunny_week(network_of(4, [0, 1, 2, 3], [], [[0, 1], [2, 3]]))
+  campaign.hear(noon, [full; 4])
+  expect campaign.started() == [0, 2]
+
+  campaign.hear(noon + 10, [25_590, none, 25_590, full])
+  expect campaign.take_events() == []
+  expect campaign.check(noon + 15, [25_590, none, 25_590, full])
+    .has(Message { tower: 0, order: :resume })
+  expect campaign.take_events()
+    == [Event { at: noon + 15, tower: 0, change: :ended(:needed_by(0)) }]
+}

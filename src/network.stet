@@ -126,6 +126,13 @@ pub fn Network.cut_off(self, down: [TowerId]) -> List<VillageId> {
   cut_off
 }
 
+// Returns the villages that are connected while `down` are down, but wouldn't be if `more` were
+// too.
+pub fn Network.depending_on(self, more: [TowerId], down: [TowerId]) -> List<VillageId> {
+  already = Set.of(@cut_off(down))
+  @cut_off(down + more).filter(village => not already.has(village))
+}
+
 // Returns a shortest route to the village that avoids these towers, beginning at the village's end.
 pub fn Network.route_to(self, village: VillageId, down: [TowerId]) -> List<TowerId>? {
   feeds = @feeds(down)

@@ -118,8 +118,10 @@ fn skip_reason(campaign: Campaign, obstacle: Obstacle) -> Text {
     :not_full => "Its battery was never seen full, so check its panel"
     :no_sun => "Whenever it was full, too little sun was forecast to make up for a trial that day"
     :gave_way => "When it was last ready, towers with no alternative route were going first"
-    :cuts_off(village, out) => "When it was last ready, {village_name(campaign, village)} couldn't"
-      + " have done without it and the towers then out, such as {tower_name(campaign, out)}"
+    :cuts_off(village, missing) =>
+      "When it was last ready, {village_name(campaign, village)} couldn't"
+        + " have done without it and the towers then out or silent, such as"
+        + " {tower_name(campaign, missing)}"
     :not_alone(out) => "It has no alternative route, so it has to be tested alone. When it was last"
       + " ready, {tower_name(campaign, out)} was out"
   }

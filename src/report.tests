@@ -27,7 +27,7 @@ test "the weakest battery comes first, and a range is rounded outward" {
       T1: Ended early, with 0h10m measured: contact was lost.
 
     Skipped
-      T2: When it was last ready, V0 couldn't have done without it and the towers then out, such as T0.
+      T2: When it was last ready, V0 couldn't have done without it and the towers then out or silent, such as T0.
 
     Not seen full again, so check these
       T1: No pause order lasts past 2027-05-10 12:25.
