@@ -1,4 +1,4 @@
-// battery-trials MAP FORECAST [--conditions FILE]
+// battery-trials MAP FORECAST [--conditions FILE] [--speed N] [--quiet]
 //
 // Runs battery trials at simulated towers. It logs each event to standard error, and prints the
 // report to standard output.
@@ -12,18 +12,23 @@ import ./mountain { Conditions, Mountain }
 import ./radio { Radio }
 import ./report
 import ./runner
-import ./simulator { SimulatedRadio, World }
+import ./simulator { Simulator, Speed, World }
 
 // Tests how long each relay tower can run on its battery, without putting a village at risk.
 data Options {
   map: cli.File,          // the towers, their links and the villages
   forecast: cli.File,     // each day's expected sunshine; the trials fit into these days
   conditions: cli.File?,  // the simulated batteries' health, radio silences and real weather
+  speed: Speed?,          // run only N times faster than real life, so that you can watch
   quiet: Bool,            // don't log the events
 }
 
 Options is cli.Cli {
-  map as "MAP", forecast as "FORECAST", conditions as "--conditions FILE", quiet as "-q --quiet"
+  map as "MAP",
+  forecast as "FORECAST",
+  conditions as "--conditions FILE",
+  speed as "--speed N",
+  quiet as "-q --quiet"
 }
 
 type BadInput { message: LogLine }
@@ -47,11 +52,12 @@ fn prepare(options: Options) -> (Campaign, Mountain) {
 }
 
 fn run_trials(edit campaign: Campaign, take mountain: Mountain, options: Options) {
+  simulator = Simulator(options.speed)
   with World = take mountain {
-    with Radio = SimulatedRadio {} {
+    with Radio = simulator {
       runner.run(
         edit campaign,
-        now => World.advance_to(now),
+        now => simulator.wait_until(now),
         line => {
           if not options.quiet { io.print_error(line) }
         },

@@ -59,6 +59,16 @@ test "the simulated conditions show up in the report" {
   })
 }
 
+test "the speed changes how long a run takes, and nothing else" {
+  with_tool(() => {
+    expected = run_command("map forecast --conditions worn")
+    start = Clock.monotonic()
+    expect run_command("map forecast --conditions worn --speed 3600") == expected
+    expect 9s < Clock.monotonic() - start < 10s  // The tower is full again at 09:30.
+    expect run_command("map forecast --speed 0").exit_code == 2
+  })
+}
+
 fn refused(message: Str) -> CommandResult {
   CommandResult { exit_code: 2, stderr: "battery-trials: {message}\n" }
 }

@@ -5,7 +5,7 @@ import ./mountain { Conditions, Mountain, Silence }
 import ./network { Network, TowerId }
 import ./radio { Radio }
 import ./samples { forecast_of, network_of, two_ridges }
-import ./simulator { SimulatedRadio, World }
+import ./simulator { Simulator, World }
 import ./watchdog { Watchdog }
 import ./trial
 
@@ -16,7 +16,7 @@ fn run_watched(network: Network, forecast: Forecast, conditions: Conditions) -> 
   var campaign = Campaign(network, forecast)
   var watchdog = Watchdog(network, is_sun_as_forecast: conditions.sun_percent.is_empty())
   with World = Mountain(network, forecast, conditions) {
-    with Radio = SimulatedRadio {} {
+    with Radio = Simulator(none) {
       run(edit campaign, now => watchdog.advance_to(now), _ => {})
     }
 
