@@ -42,6 +42,7 @@ pub type Campaign {
   last_heard: List<Minute>,
   last_short_start: Minute = 0,
   events: List<Event> = [],
+  pub readonly is_interrupted: Bool = false,
 }
 
 pub fn Campaign.new(network: Network, forecast: Forecast) -> Campaign {
@@ -80,6 +81,15 @@ pub fn Campaign.check(edit self, now: Minute, voltages: [Millivolts?]) -> List<M
 // Records that a message from `check` was acknowledged.
 pub fn Campaign.confirm(edit self, message: Message) {
   if message.order is :pause(order) { @roster.confirm(message.tower, order) }
+}
+
+// Ends every trial, and returns an order to resume for each tower that's out.
+pub fn Campaign.interrupt(edit self, now: Minute) -> List<Message> {
+  @is_interrupted = true
+  out = @roster.out()
+  for tower in out { @roster.stop(tower, :interrupted) }
+  @note_endings(now)
+  out.map(tower => Message { tower, order: :resume })
 }
 
 pub fn Campaign.is_finished(self) -> Bool { @progress.all(progress => progress is :recharged(_)) }

@@ -5,6 +5,7 @@
 import cli
 import io
 import json
+import sockets
 import ./campaign { Campaign }
 import ./forecast { Forecast }
 import ./map_file
@@ -72,10 +73,15 @@ fn main() -> u8 {
     return io.report(2, "battery-trials: {e.message}")
   }
 
-  run_trials(edit campaign, mountain, options)
+  (_, received) = sockets.until_signal([:int, :term, :hup], 10s, () => {
+    run_trials(edit campaign, mountain, options)
+  })
+
   io.write_stdout(report.render(campaign)) catch e {
     return io.report(3, "battery-trials: the report was lost: {e}")
   }
 
+  // Shells expect a program to end by the signal that it received.
+  if received is some(signal) { Signals.exit_with_signal(signal) }
   0
 }

@@ -98,3 +98,23 @@ test "a report that nobody reads is said to be lost" {
     expect process.wait_for_exit(1m) == 3
   })
 }
+
+test "Ctrl-C ends the trials, and still prints a report" {
+  with_tool(() => {
+    process = scenarios.start_command("map forecast --speed 60")
+    scenarios.wait(9m + 2s)
+    process.signal(:int)
+    expect process.wait_for_exit(1s) == 130
+    expect process.stdout().contains("with 0h15m measured: the command was interrupted")
+  })
+}
+
+test "a tower that an interruption kept from its trial isn't blamed for it" {
+  with_tool(() => {
+    process = scenarios.start_command("map forecast --speed 60")
+    scenarios.wait(1m)
+    process.signal(:term)
+    expect process.wait_for_exit(1s) == 143
+    expect process.stdout().contains("Mohare: The command was interrupted before its turn.")
+  })
+}

@@ -113,6 +113,7 @@ fn ending_reason(campaign: Campaign, ending: Ending) -> Text {
 }
 
 fn skip_reason(campaign: Campaign, obstacle: Obstacle) -> Text {
+  if campaign.is_interrupted { return "The command was interrupted before its turn" }
   match obstacle {
     :silent => "It never answered"
     :not_full => "Its battery was never seen full, so check its panel"

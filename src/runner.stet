@@ -1,4 +1,5 @@
 // Runs a campaign over the radio.
+import tasks
 import ./campaign { Campaign }
 import ./forecast { Minute }
 import ./radio
@@ -6,17 +7,30 @@ import ./report
 
 const minutes_between_checks = 5
 
-// Makes checks until every tower is done or the forecast ends. `wait_until` lets the time pass.
+// Makes checks until every tower is done or the forecast ends. `wait_until` lets the time pass. If
+// it's canceled, it tells every paused tower to start charging again before it returns.
 pub fn run(edit campaign: Campaign, wait_until: fn(Minute), log: fn(Str)) {
   for now in 0..=campaign.forecast.end() by minutes_between_checks {
     wait_until(now)
     voltages = radio.survey(campaign.roster.network.towers.size)
+
+    // A canceled survey would make every tower look silent.
+    if tasks.is_canceled() {
+      messages = campaign.interrupt(now)
+      _ = as_cleanup(() => radio.deliver(messages))
+      return log_events(edit campaign, log)
+    }
+
     messages = campaign.check(now, voltages)
     for at, is_acknowledged in radio.deliver(messages) {
       if is_acknowledged { campaign.confirm(messages[at]) }
     }
 
-    for event in campaign.take_events() { log(report.event_line(campaign, event)) }
-    if campaign.is_finished() { break }
+    log_events(edit campaign, log)
+    if campaign.is_finished() { return }
   }
+}
+
+fn log_events(edit campaign: Campaign, log: fn(Str)) {
+  for event in campaign.take_events() { log(report.event_line(campaign, event)) }
 }

@@ -111,3 +111,23 @@ test "the rules hold when calls are lost, late or out of order" {
   network = network_of(3, [0, 1], [(0, 2), (1, 2)], [[0, 1], [2]])
   _ = simulate(() => run_watched(network, forecast_of([100]), Conditions {}))
 }
+
+test "a run that's canceled leaves no tower paused" {
+  network = two_ridges()
+  forecast = forecast_of([100; 4])
+  var campaign = Campaign(network, forecast)
+  simulator = Simulator(1)
+  with World = Mountain(network, forecast, Conditions {}) {
+    with Radio = simulator {
+      // The cancel comes during a survey, during the orders, or between two checks.
+      tasks.limit_waits(12h + each(1s, 3s, 1m), () => {
+        run(edit campaign, now => simulator.wait_until(now), _ => {})
+      })
+    }
+
+    for tower in 0..5 { expect not World.is_paused(tower) }
+  }
+
+  expect campaign.roster.out() == [0, 1]
+  expect campaign.roster.trials.all(running => running.ending == :interrupted)
+}
