@@ -57,7 +57,7 @@ pub fn Campaign.new(network: Network, forecast: Forecast) -> Campaign {
 
 // Takes in each tower's voltage, or none if it didn't answer, and returns the orders to send.
 pub fn Campaign.check(edit self, now: Minute, voltages: [Millivolts?]) -> List<Message> {
-  claim every message in result { @roster.out().has(message.tower) }
+  claim every message in result { @roster.covers(message, now) }
 
   for tower, voltage in voltages {
     if voltage is not none { @last_heard[tower] = now }
@@ -85,6 +85,8 @@ pub fn Campaign.confirm(edit self, message: Message) {
 
 // Ends every trial, and returns an order to resume for each tower that's out.
 pub fn Campaign.interrupt(edit self, now: Minute) -> List<Message> {
+  claim every message in result { message.order is :resume }
+
   @is_interrupted = true
   out = @roster.out()
   for tower in out { @roster.stop(tower, :interrupted) }

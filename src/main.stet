@@ -15,6 +15,8 @@ import ./report
 import ./runner
 import ./simulator { Simulator, Speed, World }
 
+claim never uses Radio.send except [runner.send_orders]
+
 // Tests how long each relay tower can run on its battery, without putting a village at risk.
 data Options {
   map: cli.File,          // the towers, their links and the villages

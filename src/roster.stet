@@ -1,5 +1,4 @@
-// The towers that are out, which means being tested or recharged. Trials exist only in a roster, so
-// its claims cover every tower that's ever sent a pause order.
+// The towers that are out, which means being tested or recharged.
 import ./battery { Millivolts }
 import ./forecast { Forecast, Minute }
 import ./network { Network, TowerId, VillageId }
@@ -21,6 +20,15 @@ pub fn Roster.new(take network: Network) -> Roster { Roster { network } }
 pub fn Roster.out(self) -> List<TowerId> { @trials.map(trial => trial.tower) }
 
 pub fn Roster.trial_of(self, tower: TowerId) -> Trial { @trials[@position(tower)] }
+
+// A pause order is dated now and goes to a tower that's out, whose trial remembers its expiry.
+pub spec fn Roster.covers(self, message: Message, now: Minute) -> Bool {
+  if message.order is :pause(order) {
+    order.issued == now and any trial in @trials {
+      trial.tower == message.tower and order.expires <= trial.ordered_until
+    }
+  }
+}
 
 // Starts a trial, or says why it can't start now.
 pub fn Roster.admit(
@@ -57,7 +65,7 @@ pub fn Roster.step(
   forecast: Forecast,
 ) -> List<Message> {
   claim @out() == (old self).out()
-  claim every message in result { @out().has(message.tower) }
+  claim every message in result { @covers(message, now) }
 
   var messages = List<Message>()
   for edit trial in @trials {

@@ -4,6 +4,7 @@ import ./campaign { Campaign }
 import ./forecast { Minute }
 import ./radio
 import ./report
+import ./roster { Message }
 
 const minutes_between_checks = 5
 
@@ -17,18 +18,25 @@ pub fn run(edit campaign: Campaign, wait_until: fn(Minute), log: fn(Str)) {
     // A canceled survey would make every tower look silent.
     if tasks.is_canceled() {
       messages = campaign.interrupt(now)
-      _ = as_cleanup(() => radio.deliver(messages))
+      _ = as_cleanup(() => send_orders(campaign, messages, now))
       return log_events(edit campaign, log)
     }
 
     messages = campaign.check(now, voltages)
-    for at, is_acknowledged in radio.deliver(messages) {
+    for at, is_acknowledged in send_orders(campaign, messages, now) {
       if is_acknowledged { campaign.confirm(messages[at]) }
     }
 
     log_events(edit campaign, log)
     if campaign.is_finished() { return }
   }
+}
+
+// Every order leaves through here, so the roster's claims cover every tower that's ever paused.
+fn send_orders(campaign: Campaign, messages: [Message], now: Minute) -> List<Bool> {
+  proved require every message in messages { campaign.roster.covers(message, now) }
+
+  radio.deliver(messages)
 }
 
 fn log_events(edit campaign: Campaign, log: fn(Str)) {
