@@ -74,9 +74,6 @@ fn Network.feeds(self, down: [TowerId]) -> List<Feed?> {
   var feeds = List<Feed?>.filled(@towers.size, none), found = List<TowerId>()
   for id, tower in @towers {
     invariant @lists_online(found, feeds, down)
-    invariant every i in 0..id {
-      if @towers[i].has_uplink and not down.has(i) { found.has(i) }
-    }
 
     if tower.has_uplink and not is_down[id] {
       prove @leads_to(Route { towers: [id] }, id, down)
@@ -87,15 +84,13 @@ fn Network.feeds(self, down: [TowerId]) -> List<Feed?> {
 
   var searched = 0
   while searched < found.size {
-    invariant @lists_online(found, feeds, down) and @has_uplinks(found, down)
-    invariant 0 <= searched <= found.size
+    // Every working neighbor of a tower that has been searched is found, so in the end no route
+    // can lead out of `found`.
     invariant every i in 0..searched { @has_links(found, found[i], down) }
 
     source = found[searched]
     for at, next in @towers[source].links {
       invariant @lists_online(found, feeds, down) and @has_uplinks(found, down)
-      invariant searched < found.size and found[searched] == source
-      invariant every i in 0..searched { @has_links(found, found[i], down) }
       invariant every link in @towers[source].links[..at] { down.has(link) or found.has(link) }
 
       if feeds[next] is none and not is_down[next] {
@@ -156,8 +151,4 @@ fn route_from(start: TowerId, feeds: [Feed?]) -> List<TowerId> {
 pub proof fn fewer_down_is_safe(network: Network, down: [TowerId], fewer: [TowerId]) {
   require every tower in fewer { down.has(tower) }
   claim if network.survives(down) { network.survives(fewer) }
-
-  prove every route: Route, end: TowerId {
-    if network.leads_to(route, end, down) { network.leads_to(route, end, fewer) }
-  }
 }

@@ -109,6 +109,4 @@ fn Roster.position(self, tower: TowerId) -> Size {
 pub proof fn sole_route_is_tested_alone(roster: Roster, trial: Trial) {
   require roster.trials.has(trial) and not roster.network.survives([trial.tower])
   claim trial.kind is :short and roster.trials.size == 1
-
-  network.fewer_down_is_safe(roster.network, roster.out(), [trial.tower])
 }

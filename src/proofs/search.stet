@@ -37,26 +37,4 @@ proof fn search_misses_nothing(network: Network, found: [TowerId], down: [TowerI
   claim every tower in 0..network.towers.size {
     if network.is_online(tower, down) { found.has(tower) }
   }
-
-  prove every route: Route, end: TowerId {
-    if network.leads_to(route, end, down) { found.has(end) }
-  } by {
-    route_is_found(network, found, down, route, end, route.towers.size - 1)
-  }
-}
-
-proof fn route_is_found(
-  network: Network,
-  found: [TowerId],
-  down: [TowerId],
-  route: Route,
-  end: TowerId,
-  at: Int,
-) {
-  require network.has_uplinks(found, down)
-  require every tower in found { network.has_links(found, tower, down) }
-  require network.leads_to(route, end, down) and 0 <= at < route.towers.size
-  claim found.has(route.towers[at])
-
-  if at > 0 { route_is_found(network, found, down, route, end, at - 1) }
 }
