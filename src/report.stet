@@ -93,7 +93,7 @@ fn remarks_on(campaign: Campaign, trial: Trial) -> List<Text> {
   }
 
   if trial.estimate() is none {
-    remarks.push("It isn't ranked, since the meter showed no clear fall in voltage.")
+    remarks.push("It isn't ranked, since no clear fall in voltage was measured.")
   }
 
   remarks

@@ -44,7 +44,7 @@ test "towers that got no estimate are all explained" {
     No battery's endurance could be estimated.
 
     Shortened
-      T0: Short trial only, as there's no other route to V0, V1. Ended early, with nothing measured: contact was lost. It isn't ranked, since the meter showed no clear fall in voltage.
+      T0: Short trial only, as there's no other route to V0, V1. Ended early, with nothing measured: contact was lost. It isn't ranked, since no clear fall in voltage was measured.
 
     Skipped
       T1: It has no alternative route, so it has to be tested alone. When it was last ready, T0 was out.
