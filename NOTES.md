@@ -15,8 +15,30 @@
 2. A tower with no alternative route gets only the short trial, while no other tower is out.
 3. Every pause order carries its own expiry, so a tower that loses contact starts charging again
    within 15 minutes.
-4. No trial takes a battery below its safe floor, even if contact is lost at the worst moment.
+4. No battery is below its safe floor while its charging is paused, even if contact is lost at the
+   worst moment. (The first order is sent blind, so this needs a battery that lasts an hour.)
 5. If the sun shines as forecast, no trial makes a tower go dark.
 6. A tower counts as out until it has been seen full again, with no pause order still in force.
 7. The report accounts for every tower: its estimate is honest about its error, and a trial that was
    shortened or skipped has a reason.
+
+## Other rules
+- A run starts at midnight on the forecast's first day, with every simulated battery full. It ends
+  when every tower has been tested and recharged, or when the forecast does.
+- Each tower gets one trial in a run. One that's cut short isn't repeated, and a tower that's ready
+  doesn't wait for better weather.
+- Short trials go first. Full trials hold back for them until none has started for 24 hours, or half
+  of the forecast has gone. Otherwise towers start in the map's order.
+- A tower that missed the latest check doesn't count as an alternative route when a trial starts.
+  After 15 minutes of silence, full trials on the route that a village is left with are ended.
+- A village that silent towers have already cut off doesn't hold up trials elsewhere.
+- A tower that never reads full again stays out for the rest of the run, and the report lists it.
+- A trial that ends at night leaves the battery sinking below the floor until sunrise. The 23.40 V
+  reserve is the limit for that.
+- Plans count on 80% of the forecast sunshine. A clear day runs from 06:00 to 18:00.
+- A tower whose voltage fell by 10 mV or less isn't ranked. Ties keep the map's order.
+- A skipped tower's reason comes from the last of the times that it came closest to starting.
+- A map is refused if it has no villages, a village with no route, or two names that differ only in
+  case. Links go both ways, and villages don't relay. Any file is refused for an unknown field.
+- The simulated radio is separate from the network, so only a tower's own silence or empty battery
+  puts it out of reach.
