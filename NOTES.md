@@ -17,7 +17,8 @@
    within 15 minutes.
 4. No battery is below its safe floor while its charging is paused, even if contact is lost at the
    worst moment. (The first order is sent blind, so this needs a battery that lasts an hour.)
-5. If the sun shines as forecast, no trial makes a tower go dark.
+5. If the sun shines as forecast, no trial makes a tower go dark. (This too needs a battery that
+   lasts an hour. One that lasts five minutes goes dark under its first order.)
 6. A tower counts as out until it has been seen full again, with no pause order still in force.
 7. The report accounts for every tower: its estimate is honest about its error, and a trial that was
    shortened or skipped has a reason.

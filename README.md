@@ -40,6 +40,10 @@ A pause order expires after at most 15 minutes. It's renewed only if, at the wor
 readings allow, the battery would stay above its floor until the new expiry. The forecast also has to
 refill it within three days, without its sinking under 23.40 V in the nights between.
 
+The first order is sent blind, before there's any rate to go by. So the floor, and the promise that
+no tower goes dark, need a battery that lasts an hour. One that lasts five minutes goes dark under
+its first order.
+
 A full trial has a floor of 24.20 V. A tower with no alternative route gets the short trial, which is
 at most an hour, has a floor of 24.80 V, and runs alone. Either way the tower counts as out until it
 reads full again. Endurance is the time from full to 22.80 V at the measured rate, and its range

@@ -2,9 +2,9 @@
 import time
 import ./forecast { Forecast, Percent }
 import ./mountain { Conditions, Mountain, Silence }
-import ./network { Network, TowerId }
+import ./network { Equipment, Network, TowerId }
 import ./radio { Radio }
-import ./samples { forecast_of, network_of, two_ridges }
+import ./samples { equipped, forecast_of, network_of, two_ridges }
 import ./simulator { Simulator, World }
 import ./watchdog { Watchdog }
 import ./trial
@@ -65,6 +65,34 @@ test "a failing battery stays above its floor, whenever contact is lost" {
   towers: List<TowerId> = each([0], [0, 1])
   finished = run_watched(network_of(2, [0, 1], [], [towers]), forecast_of([100]), conditions)
   expect finished.ending(0) != :time_up
+}
+
+// Returns the lowest voltage that a battery reaches on a clear day while its charging is paused.
+fn lowest_while_paused(minutes_it_lasts: Int) -> Int {
+  equipment = Equipment { battery_wh: minutes_it_lasts, load_watts: 60, panel_watts: 600 }
+  network = equipped(network_of(1, [0], [], [[0]]), [equipment])
+  var campaign = Campaign(network, forecast_of([100])), lowest = 25_600_000
+  with World = Mountain(network, forecast_of([100]), Conditions {}) {
+    with Radio = Simulator(none) {
+      run(
+        edit campaign,
+        now => {
+          was_paused = World.is_paused(0)
+          World.advance_to(now)
+          if was_paused { lowest = min(lowest, World.microvolts(0)) }
+        },
+        _ => {},
+      )
+    }
+  }
+
+  lowest / 1000
+}
+
+// This is the limit that NOTES.md puts on rules 4 and 5.
+test "the first order is sent blind, so a battery that lasts five minutes goes dark under it" {
+  expect lowest_while_paused(5) == 22_800
+  expect lowest_while_paused(60) >= 24_800
 }
 
 type Spot = Int where 0 <= it < 5

@@ -31,6 +31,16 @@ pub fn network_of(
   }
 }
 
+// Gives the first towers this equipment, in place of the usual.
+pub fn equipped(take network: Network, equipment: [Equipment]) -> Network {
+  towers = List.filled_by(network.towers.size, id => Tower {
+    ..network.towers[id],
+    equipment: equipment.get(id) else usual,
+  })
+
+  Network { towers, villages: network.villages }
+}
+
 // V0 has two routes, T0-T1 and T2-T3. V1 depends on T4, which either route can feed.
 pub fn two_ridges() -> Network {
   network_of(5, [0, 2], [(0, 1), (2, 3), (1, 4), (3, 4)], [[1, 3], [4]])
