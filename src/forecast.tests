@@ -1,5 +1,15 @@
 import ./samples { forecast_of, usual }
 
+// The planner, its claims and the simulator all share this curve.
+test "a panel follows the sun from 06:00 to 18:00, in proportion to its size and the forecast" {
+  equipment = Equipment { ..usual, panel_watts: 200 }
+  forecast = forecast_of([100, 50])
+  watts =
+    List.filled_by(24, at => forecast.panel_milliwatts(equipment, day + at * hour + 59) / 1000)
+  expect watts[6..18] == [10, 35, 60, 80, 95, 100, 100, 95, 80, 60, 35, 10]
+  expect watts[..6].sum() == 0 and watts[18..].sum() == 0
+}
+
 test "a pause in the midday sun is made up before the battery sinks any further" {
   expect forecast_of([100]).deepest_drain(usual, 12 * hour, 13 * hour) == 60
 }

@@ -18,6 +18,15 @@ test "a map is read, and its links go both ways" {
   expect parse_edited(`[["T0", "T1"]]`, `[["T1", "T0"], ["T0", "T1"]]`) == parse(sample)
 }
 
+test "each tower keeps its own equipment" {
+  network = parse_edited(
+    `"T1", "battery_wh": 2400, "load_watts": 50, "panel_watts": 500`,
+    `"T1", "battery_wh": 1000, "load_watts": 20, "panel_watts": 300`,
+  )
+  expect network.towers.map(tower => tower.equipment)
+    == [samples.usual, Equipment { battery_wh: 1000, load_watts: 20, panel_watts: 300 }]
+}
+
 test "a map that contradicts itself is refused" {
   expect parse_edited(`"name": "T1"`, `"name": "t0"`) fails Problem.repeated_tower("t0")
   expect parse_edited("V1", "V0") fails Problem.repeated_village("V0")

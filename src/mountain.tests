@@ -1,5 +1,5 @@
 import ./forecast { hour }
-import ./samples { forecast_of, two_ridges }
+import ./samples { equipped, forecast_of, two_ridges, usual }
 import ./trial { PauseOrder }
 
 const noon = 12 * hour
@@ -16,6 +16,17 @@ test "batteries sink through the night by their health, and refill by day" {
   expect mountain.read_meter(0) == 25_250 and mountain.read_meter(1) == 24_900
   mountain.advance_to(noon)
   expect mountain.read_meter(0) == 25_600 and mountain.read_meter(1) == 25_600
+}
+
+test "each tower runs on its own battery, load and panel" {
+  other = Equipment { battery_wh: 1400, load_watts: 100, panel_watts: 2000 }
+  var mountain = Mountain(equipped(two_ridges(), [usual, other]), forecast_of([50]), Conditions {})
+  mountain.advance_to(6 * hour)
+  expect mountain.read_meter(0) == 25_250 and mountain.read_meter(1) == 24_400
+
+  // The second panel gives 100 W for an hour and then 350 W, which puts back 250 Wh.
+  mountain.advance_to(8 * hour)
+  expect mountain.read_meter(1) == 24_900
 }
 
 test "a pause ends by itself at its expiry" {
@@ -46,6 +57,16 @@ test "a silent tower neither answers nor obeys" {
   expect not mountain.obey(0, pause_at(noon)) and not mountain.is_paused(0)
   mountain.advance_to(noon + 30)
   expect mountain.read_meter(0) == 25_600
+}
+
+test "a silence falls on the tower and the day that it names" {
+  var mountain = mountain_with(
+    `{"silences": [{"tower": "T3", "date": "2027-05-11", "time": "12:00", "minutes": 30}]}`
+  )
+  mountain.advance_to(noon)
+  expect mountain.read_meter(3) == 25_600
+  mountain.advance_to(24 * hour + noon)
+  expect mountain.read_meter(3) is none and mountain.read_meter(0) == 25_600
 }
 
 test "a tower goes dark when its battery is empty, as on a day that's duller than forecast" {

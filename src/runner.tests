@@ -14,13 +14,14 @@ data Finished { campaign: Campaign, most_out: Int }
 // Runs a campaign, and checks that each estimate's range holds the battery's real endurance.
 fn run_watched(network: Network, forecast: Forecast, conditions: Conditions) -> Finished {
   var campaign = Campaign(network, forecast)
-  var watchdog = Watchdog(network, is_sun_as_forecast: conditions.sun_percent.is_empty())
+  var watchdog = Watchdog(network, is_sun_as_planned(forecast, conditions))
   with World = Mountain(network, forecast, conditions) {
     with Radio = Simulator(none) {
       run(edit campaign, now => watchdog.advance_to(now), _ => {})
     }
 
     for tower in 0..network.towers.size { expect not World.is_paused(tower) }
+    watchdog.check_end()
   }
 
   for id, tower in network.towers {
@@ -28,11 +29,24 @@ fn run_watched(network: Network, forecast: Forecast, conditions: Conditions) -> 
     expect trial.ending is not none
     if trial.estimate() is some(estimate) {
       health = conditions.health_percent.get(tower.name) else 100
-      expect estimate.at_least * 100 <= 48 * 60 * health <= estimate.at_most * 100
+      Equipment { battery_wh, load_watts, .. } = tower.equipment
+      expect estimate.at_least * load_watts * 100 <= battery_wh * 60 * health
+      expect estimate.at_most * load_watts * 100 >= battery_wh * 60 * health
     }
   }
 
   Finished { campaign, most_out: watchdog.most_out }
+}
+
+// Plans count on 80% of the forecast, so their promises hold for any weather that's no duller.
+fn is_sun_as_planned(forecast: Forecast, conditions: Conditions) -> Bool {
+  every day, expected in forecast.sun_percent {
+    (conditions.sun_percent.get(day) else expected) * 5 >= expected * 4
+  }
+}
+
+fn dullest_planned(forecast: Forecast) -> List<Percent> {
+  forecast.sun_percent.map(expected => (expected * 4).ceil_div(5))
 }
 
 fn Finished.ending(self, tower: TowerId) -> trial.Ending? {
@@ -53,6 +67,35 @@ test "in good weather every tower is tested, some of them together" {
   expect finished.campaign.is_finished() and finished.most_out == 2
   for tower in 0..4 { expect finished.ending(tower) == :reached_floor }
   expect finished.ending(4) == :time_up
+}
+
+// Every battery is rated for at least 34 hours, so it lasts an hour even at 3% health.
+table Kit       | battery_wh: Int | load_watts: Int | panel_watts: Int {
+  usual         | 2400            | 50              | 500
+  small_panel   | 2400            | 40              | 130
+  heavy_load    | 6800            | 200             | 900
+  light_load    | 500             | 12              | 400
+  large_battery | 9000            | 75              | 450
+}
+
+fn Kit.equipment(self) -> Equipment {
+  Equipment { battery_wh: @battery_wh, load_watts: @load_watts, panel_watts: @panel_watts }
+}
+
+// No village needs these towers, so their trials shouldn't affect each other.
+test "a tower's trial is planned for its own equipment, whatever the others have" {
+  (own, other) = (each(Kit.all).equipment(), each(Kit.all).equipment())
+  network = network_of(3, [0, 1, 2], [], [])
+  forecast = forecast_of([100, 60, 90])
+  conditions = Conditions {
+    health_percent: Map.of_pairs([("T1", each(100, 45))]),
+    sun_percent: dullest_planned(forecast),
+  }
+
+  mixed = run_watched(equipped(network, [other, own, other]), forecast, conditions)
+  alike = run_watched(equipped(network, [own, own, own]), forecast, conditions)
+  expect mixed.ending(1) is not none
+  expect mixed.campaign.outcome(1) == alike.campaign.outcome(1)
 }
 
 // The battery lasts two hours, and its tower goes silent for good after each check in turn.
@@ -103,12 +146,14 @@ data Landscape {
   links: [Bool; 10],
   second_uplink: Spot,
   villages: [(Spot, Spot); 2],
+  kits: [Kit; 5],
   health: [Wear; 5],
   clouds: Sun,
-  surprise_sun: Sun?,
+  weather: Weather,
   silences: List<(Spot, Daytime, u8)>,
 }
 
+type Weather = as_forecast | dullest_planned | surprise(Sun)
 type Wear = Int where 0 <= it <= 97  // Even the worst lasts the hour that the rules assume.
 type Daytime = Int where 9 * 60 <= it <= 40 * 60
 
@@ -121,17 +166,25 @@ fn Landscape.network(self) -> Network {
     }
   }
 
-  network_of(5, [0, @second_uplink], pairs, @villages.map(((a, b)) => List<TowerId>() + [a, b]))
+  villages = @villages.map(((a, b)) => List<TowerId>() + [a, b])
+  equipped(network_of(5, [0, @second_uplink], pairs, villages), @kits.map(kit => kit.equipment()))
 }
 
-test "the rules hold on any map, in any weather, with any batteries" (landscape: Landscape) {
-  var conditions = Conditions { sun_percent: landscape.surprise_sun else [] }
+test "the rules hold on any map, in any weather, with any equipment" (landscape: Landscape) {
+  forecast = forecast_of(landscape.clouds.map(cloud => 100 - cloud))
+  var conditions = Conditions {
+    sun_percent: match landscape.weather {
+      :as_forecast => []
+      :dullest_planned => dullest_planned(forecast)
+      :surprise(sun) => sun
+    },
+  }
+
   for tower, wear in landscape.health { conditions.health_percent["T{tower}"] = 100 - wear }
   for (tower, start, minutes) in landscape.silences {
     conditions.silences.push(silence(tower, start, minutes))
   }
 
-  forecast = forecast_of(landscape.clouds.map(cloud => 100 - cloud))
   _ = run_watched(landscape.network(), forecast, conditions)
 }
 

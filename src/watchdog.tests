@@ -6,19 +6,21 @@ import ./simulator { World }
 
 pub type Watchdog {
   network: Network,
-  is_sun_as_forecast: Bool,
+  is_sun_as_planned: Bool,
   is_out: List<Bool>,
   minutes_paused: List<Int>,
+  last_reachable: List<Int>,
   now: Minute = 0,
   pub readonly most_out: Int = 0,
 }
 
-pub fn Watchdog.new(network: Network, is_sun_as_forecast: Bool) -> Watchdog {
+pub fn Watchdog.new(network: Network, is_sun_as_planned: Bool) -> Watchdog {
   Watchdog {
     network,
-    is_sun_as_forecast,
+    is_sun_as_planned,
     is_out: List.filled(network.towers.size, false),
     minutes_paused: List.filled(network.towers.size, 0),
+    last_reachable: List.filled(network.towers.size, 0),
   }
 }
 
@@ -26,10 +28,24 @@ pub fn Watchdog.advance_to(edit self, until: Minute) {
   while @now < until {
     was_paused = List.filled_by(@is_out.size, tower => World.is_paused(tower))
     @check_roster(was_paused)
+    @check_expiries(was_paused)
 
     @now += 1
     World.advance_to(@now)
     for tower, is_paused in was_paused { @check_battery(tower, is_paused) }
+  }
+}
+
+// No trial leaves a battery part charged when the forecast ends.
+pub fn Watchdog.check_end(self) {
+  if @is_sun_as_planned { expect not @is_out.has(true) }
+}
+
+fn Watchdog.check_expiries(edit self, is_paused: [Bool]) {
+  for tower in 0..is_paused.size {
+    if not is_paused[tower] { continue }
+    if World.read_meter(tower) is not none { @last_reachable[tower] = @now }
+    expect @now < @last_reachable[tower] + 15
   }
 }
 
@@ -56,7 +72,7 @@ fn Watchdog.check_battery(edit self, tower: Int, was_paused: Bool) {
     @is_out[tower] = false
   }
 
-  if @is_sun_as_forecast and @is_out[tower] { expect microvolts >= 23_400_000 }
+  if @is_sun_as_planned and @is_out[tower] { expect microvolts >= 23_400_000 }
 }
 
 fn is_everyone_connected(network: Network, is_down: [Bool]) -> Bool {

@@ -19,14 +19,15 @@ for n in range(1, TOWERS):
         neighbors[names[other]].add(names[n])
 villages = [[names[n]] if n % 40 == 0 else names[n:n + 2] for n in range(0, TOWERS, 2)]
 health = {name: rng.randint(30, 100) for name in names}
+equipment = {}
+for name in names:
+    load = rng.randint(20, 150)
+    equipment[name] = {"battery_wh": load * rng.randint(36, 72), "load_watts": load,
+                       "panel_watts": load * rng.randint(8, 12)}
 
 files = {
     "map": {
-        "towers": [
-            {"name": name, "uplink": name in uplinks,
-             "battery_wh": 2400, "load_watts": 50, "panel_watts": 500}
-            for name in names
-        ],
+        "towers": [{"name": name, "uplink": name in uplinks, **equipment[name]} for name in names],
         "links": [[a, b] for a in names for b in sorted(neighbors[a]) if a < b],
         "villages": [{"name": f"V{n}", "towers": towers} for n, towers in enumerate(villages)],
     },
@@ -70,11 +71,15 @@ for tower, event in re.findall(r"  (T\d+): (.*)", run.stderr):
         out.remove(tower)
 assert most_out > 100, most_out
 
-rows = re.findall(r"^ *\d+  (T\d+) +([\d.]+) +([\d.]+)-([\d.]+)", run.stdout, re.M)
+rows = re.findall(r"^ *\d+  (T\d+) +([\d.]+) +([\d.]+)-([\d.]+) +(\d+)%", run.stdout, re.M)
 hours = [float(row[1]) for row in rows]
 assert hours == sorted(hours) and len(rows) > TOWERS * 0.9, len(rows)
-for tower, _, low, high in rows:
-    assert float(low) <= 48 * health[tower] / 100 <= float(high), tower
+for tower, likely, low, high, of_rating in rows:
+    rated_hours = equipment[tower]["battery_wh"] / equipment[tower]["load_watts"]
+    assert float(low) <= rated_hours * health[tower] / 100 <= float(high), tower
+
+    # The hours are rounded to a tenth, and the percentage to a whole number.
+    assert abs(int(of_rating) - 100 * float(likely) / rated_hours) <= 0.501 + 5 / rated_hours, tower
 
 explained = re.findall(r"^  (T\d+): ", run.stdout, re.M)
 assert {row[0] for row in rows} | set(explained) == set(names)
