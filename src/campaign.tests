@@ -67,6 +67,22 @@ test "a skipped tower is explained by the closest that it came" {
   expect campaign.outcome(1) == :skipped(:cuts_off(0, 0))
 }
 
+test "of two times that it came as close, the later one explains it" {
+  var campaign = sunny_week(two_ridges())
+  campaign.hear(noon, [full, full, full, full, low])
+  expect campaign.outcome(2) == :skipped(:gave_way)
+  campaign.hear(day + noon, [full, full, full, full, low])
+  expect campaign.outcome(2) is :skipped(:cuts_off(0, _))
+}
+
+test "an interruption doesn't replace the reason for which a trial had already ended" {
+  var campaign = sunny_week(two_uplinks())
+  campaign.hear(noon, [full, full])
+  campaign.hear(noon + 15, [none, full])
+  expect campaign.interrupt(noon + 20) == [Message { tower: 0, order: :resume }]
+  expect campaign.roster.trial_of(0).ending == :lost_contact
+}
+
 test "a tower that's lost stays out until it's seen full, and then the next one starts" {
   var campaign = sunny_week(two_uplinks())
   campaign.hear(noon, [full, full])

@@ -1,6 +1,6 @@
 import ./forecast { Minute, hour }
-import ./network { Network }
-import ./samples { forecast_of, network_of }
+import ./network { Equipment, Network }
+import ./samples { equipped, forecast_of, network_of, usual }
 
 const noon = 12 * hour
 
@@ -53,4 +53,63 @@ test "towers that got no estimate are all explained" {
       T4: Whenever it was full, too little sun was forecast to make up for a trial that day.
 
     """
+}
+
+test "each battery is set against its own rating and load, and ties keep the map's order" {
+  network = equipped(network_of(4, [0, 1, 2, 3], [], [[0, 1, 2, 3]]), [
+    usual,
+    Equipment { ..usual, battery_wh: 1200 },
+    Equipment { ..usual, load_watts: 40 },
+  ])
+  var campaign = sunny_week(network)
+  hear(edit campaign, noon, [25_600; 4])
+  hear(edit campaign, noon + 15, [25_570, 25_570, 25_570, 25_600])
+  _ = campaign.interrupt(noon + 20)
+  expect render(campaign).lines()[1..5] == [
+    "#  Tower  Hours      Range  Of rating  Trial  Started                   Measured",
+    "1  T0      23.3  17.5-35.0        49%  full   2027-05-10 12:00  0h15m to 25.57 V",
+    "2  T1      23.3  17.5-35.0        97%  full   2027-05-10 12:00  0h15m to 25.57 V",
+    "3  T2      23.3  17.5-35.0        39%  full   2027-05-10 12:00  0h15m to 25.57 V",
+  ]
+}
+
+test "reasons name the towers and villages that were involved" {
+  var campaign = sunny_week(network_of(4, [0, 1, 2, 3], [], [[0, 1], [2], [3]]))
+  hear(edit campaign, noon, [25_000, 25_000, 25_600, 25_600])
+  hear(edit campaign, noon + 5, [25_600, 25_000, 25_590, 25_600])
+  hear(edit campaign, noon + 20, [none; 4])
+  report = render(campaign)
+  expect report.contains("T2: Short trial only, as there's no other route to V1.")
+  expect report.contains("T0: When it was last ready, towers with no alternative route were going")
+  expect report.contains("T3: It has no alternative route")
+  expect report.contains("When it was last ready, T2 was out.")
+
+  campaign = sunny_week(network_of(4, [0, 1, 2, 3], [], [[0, 1], [2, 3]]))
+  hear(edit campaign, noon, [25_000, 25_000, 25_600, 25_600])
+  hear(edit campaign, noon + 15, [25_000, 25_000, 25_570, none])
+  expect render(campaign).contains("V1 came to depend on it when another tower went silent.")
+  expect render(campaign).contains(
+    "T3: When it was last ready, V1 couldn't have done without it and the towers then out or silent,"
+      + " such as T2."
+  )
+}
+
+table Cause    | ending: Ending  | words: Str {
+  floor        | :reached_floor  | "the voltage came down to the safe floor"
+  hour         | :time_up        | "its hour was up"
+  contact      | :lost_contact   | "contact was lost"
+  sun          | :too_little_sun | "the sunshine in the forecast couldn't have made up for any more"
+  night        | :night_ahead    | "the battery needed the rest of its charge to last until the sun returned"
+  village      | :needed_by(0)   | "V0 came to depend on it when another tower went silent"
+  interruption | :interrupted    | "the command was interrupted"
+}
+
+test "every ending but the planned one is explained" {
+  (kind, cause) = (each(trial.Kind.all), each(Cause.all))
+  campaign = sunny_week(network_of(1, [0], [], [[0]]))
+  var tried = Trial(0, kind, noon, 25_600)
+  tried.stop(cause.ending)
+  is_planned = (kind, cause) is (:full, :floor) | (:short, :hour)
+  expect remarks_on(campaign, tried).has("Ended early, with nothing measured: {cause.words}.")
+    == not is_planned
 }

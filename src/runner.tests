@@ -24,6 +24,7 @@ fn run_watched(network: Network, forecast: Forecast, conditions: Conditions) -> 
     watchdog.check_end()
   }
 
+  check_report(campaign)
   for id, tower in network.towers {
     :tested(trial, _) = campaign.outcome(id) else continue
     expect trial.ending is not none
@@ -36,6 +37,27 @@ fn run_watched(network: Network, forecast: Forecast, conditions: Conditions) -> 
   }
 
   Finished { campaign, most_out: watchdog.most_out }
+}
+
+// Every tower is in the report once or more: ranked if it has an estimate, and with a reason unless
+// it had a full trial that gave one and reached the floor.
+fn check_report(campaign: Campaign) {
+  parts = report.render(campaign).split_text("\n\n").map(part => part.lines())
+  for id, tower in campaign.roster.network.towers {
+    rows = parts[0].count(line => line.contains(" {tower.name} "))
+    titles = parts
+      .filter(lines => lines.any(line => line.starts_with("  {tower.name}: ")))
+      .map(lines => lines[0])
+    match campaign.outcome(id) {
+      :skipped(_) => expect rows == 0 and titles == ["Skipped"]
+      :tested(tested, is_recharged) => {
+        expect rows == if tested.estimate() is none { 0 } else { 1 }
+        is_whole = rows == 1 and tested.kind is :full and tested.ending == :reached_floor
+        expect titles.has("Shortened") == not is_whole and not titles.has("Skipped")
+        expect titles.has("Not seen full again, so check these") == not is_recharged
+      }
+    }
+  }
 }
 
 // Plans count on 80% of the forecast, so their promises hold for any weather that's no duller.
