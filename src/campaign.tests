@@ -1,5 +1,6 @@
 import ./forecast { Percent, hour }
 import ./samples { forecast_of, network_of, two_ridges }
+import ./watchdog
 
 const noon = 12 * hour
 const full: Millivolts? = 25_600
@@ -122,4 +123,88 @@ test "a trial ends when a village's other route has been silent for 15 minutes" 
     .has(Message { tower: 0, order: :resume })
   expect campaign.take_events()
     == [Event { at: noon + 15, tower: 0, change: :ended(:needed_by(0)) }]
+}
+
+// V0 has the routes T0-T1-T2 and T3. V1 has the routes T4 and T3.
+fn long_ridge() -> Network { network_of(5, [0, 3, 4], [(0, 1), (1, 2)], [[2, 3], [3, 4]]) }
+
+test "trials end all along the remaining route, for every village that's left with one" {
+  var campaign = sunny_week(long_ridge())
+  campaign.hear(noon, [full, full, full, low, full])
+  expect campaign.started() == [0, 1, 2, 4]
+
+  campaign.hear(noon + 10, [25_590, 25_590, 25_590, none, 25_590])
+  orders = campaign.check(noon + 15, [25_590, 25_590, 25_590, none, 25_590])
+  expect orders == [0, 1, 2, 4].map(tower => Message { tower, order: :resume })
+  expect campaign.roster.trials.map(trial => trial.ending)
+    == List<Ending?>() + [:needed_by(0), :needed_by(0), :needed_by(0), :needed_by(1)]
+}
+
+test "a short trial carries on when a village comes to depend on its tower" {
+  var campaign = sunny_week(network_of(2, [0, 1], [], [[0], [0, 1]]))
+  campaign.hear(noon, [full, full])
+  campaign.hear(noon + 15, [25_590, none])
+  expect campaign.roster.trial_of(0).ending is none
+}
+
+test "one missed check is enough to rule a tower out as a route, beside those that are out" {
+  var campaign = sunny_week(network_of(3, [0, 1, 2], [], [[0, 1, 2]]))
+  campaign.hear(noon, [full, low, low])
+  campaign.hear(noon + 5, [full, full, none])
+  expect campaign.started() == [0]
+}
+
+// Says for each village whether it's connected without these towers.
+fn Campaign.connections(self, down: [TowerId]) -> List<Bool> {
+  network = @roster.network
+  watchdog.connections(network, List.filled_by(network.towers.size, tower => down.has(tower)))
+}
+
+fn Campaign.towers_where(self, is_wanted: fn(Trial) -> Bool) -> List<TowerId> {
+  @roster.trials.filter(trial => is_wanted(trial)).map(trial => trial.tower)
+}
+
+type Spot = Int where 0 <= it < 6
+
+// The towers form a ring with up to three uplinks, so most villages have several long routes.
+data Ring { uplinks: [Spot; 3], shortcut: (Spot, Spot), villages: [(Spot, Spot); 2], late: Spot }
+
+fn Ring.network(self) -> Network {
+  links = List<(TowerId, TowerId)>.filled_by(6, tower => (tower, (tower + 1) % 6)) + [@shortcut]
+  uplinks = List<TowerId>() + [@uplinks[0], (@uplinks[1] + 1) % 6, @uplinks[2]]
+  network_of(6, uplinks, links, @villages.map(((a, b)) => List<TowerId>() + [a, (a + 1 + b) % 6]))
+}
+
+test "whichever towers go silent, trials cost no village the connection that it has left" (
+  ring: Ring,
+) {
+  for mask in 1..64 {
+    silent = List<TowerId>.filled_by(6, tower => tower).filter(tower => (mask >> tower) % 2 == 1)
+    var campaign = sunny_week(ring.network())
+    campaign.hear(day + noon, List.filled_by(6, tower => if tower == ring.late {
+      low
+    } else {
+      full
+    }))
+
+    best = campaign.connections(silent)
+
+    for minutes in 5..=15 by 5 {
+      voltages = List.filled_by(6, tower => if silent.has(tower) { none } else { full })
+      campaign.hear(day + noon + minutes, voltages)
+      if campaign.roster.trials.any(trial => trial.kind is :full and trial.started > day + noon) {
+        expect campaign.connections(silent + campaign.roster.out()) == best
+      }
+    }
+
+    paused = campaign.towers_where(trial => trial.kind is :full and trial.ending is none)
+    expect campaign.connections(silent + paused) == best
+
+    // No trial was ended for a village that didn't need it.
+    for trial in campaign.roster.trials {
+      if trial.ending is some(:needed_by(village)) {
+        expect best[village] and not campaign.connections(silent + campaign.roster.out())[village]
+      }
+    }
+  }
 }

@@ -76,6 +76,11 @@ fn Watchdog.check_battery(edit self, tower: Int, was_paused: Bool) {
 }
 
 fn is_everyone_connected(network: Network, is_down: [Bool]) -> Bool {
+  not connections(network, is_down).has(false)
+}
+
+// Says for each village whether it's connected.
+pub fn connections(network: Network, is_down: [Bool]) -> List<Bool> {
   var is_online = List.filled(is_down.size, false)
   for _ in network.towers {
     for id, tower in network.towers {
@@ -84,5 +89,5 @@ fn is_everyone_connected(network: Network, is_down: [Bool]) -> Bool {
     }
   }
 
-  network.villages.all(village => village.towers.any(tower => is_online[tower]))
+  network.villages.map(village => village.towers.any(tower => is_online[tower]))
 }
