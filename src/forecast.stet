@@ -1,4 +1,6 @@
 // The expected sunshine, and how it would recharge a battery after a pause.
+part proofs/recharge
+
 import json { Json }
 import time
 import ./network { Equipment }
@@ -43,6 +45,56 @@ pub fn Forecast.panel_milliwatts(self, equipment: Equipment, at: Minute) -> Int 
   equipment.panel_watts * clear_day[at % day / hour] * @sun_percent[at / day] / 10
 }
 
+// What a panel really gives its battery, in milliwatts, in each minute of the forecast.
+pub spec data Charging { milliwatts: List<Int> }
+
+// From `resume` on, the panel gives at least 80% of what's forecast. Before that it may give
+// anything or nothing, as an order may be lost or a pause called off.
+pub spec fn Forecast.allows(self, charging: Charging, equipment: Equipment, resume: Int) -> Bool {
+  charging.milliwatts.size == @sun_percent.size * 1440
+    and every at, milliwatts in charging.milliwatts {
+      milliwatts >= if at < resume { 0 } else { @planned_milliwatts(equipment, at) }
+    }
+}
+
+spec fn Forecast.planned_milliwatts(self, equipment: Equipment, at: Int) -> Int {
+  if at < 0 { return 0 }
+  sun = @sun_percent.get(at / 1440) else return 0
+  equipment.panel_watts * clear_day[at % 1440 / 60] * sun / 10 * 4 / 5
+}
+
+// How far a battery that was full at `start` has sunk by `at`, in milliwatt-minutes.
+pub spec fn Charging.drained(self, load: Int, start: Int, at: Int) -> Int {
+  decreases at - start
+
+  if at <= start { return 0 }
+  max(@drained(load, start, at - 1) + load - (@milliwatts.get(at - 1) else 0), 0)
+}
+
+pub spec fn Charging.stays_within(self, load: Int, start: Int, end: Int, depth: Int) -> Bool {
+  every at in start..=end { @drained(load, start, at) <= depth }
+}
+
+// A battery that's paused from `start` until `resume` at the latest is full again within the
+// forecast. Until then, it never sinks by more than `minutes` of its tower's load.
+pub spec fn Forecast.refills(
+  self,
+  equipment: Equipment,
+  start: Int,
+  resume: Int,
+  minutes: Int,
+) -> Bool {
+  load = equipment.load_watts * 1000
+  any full_at in resume..=@sun_percent.size * 1440 {
+    every charging: Charging {
+      if @allows(charging, equipment, resume) {
+        charging.drained(load, start, full_at) == 0
+          and charging.stays_within(load, start, full_at, minutes * load)
+      }
+    }
+  }
+}
+
 // Says how far a full battery would sink if charging were paused from `start` until `resume`, as
 // minutes of the tower's load. That includes any nights before it's full again. Returns none if it
 // wouldn't be full within `longest_recharge`, or before the forecast ends.
@@ -51,15 +103,25 @@ pub fn Forecast.panel_milliwatts(self, equipment: Equipment, at: Minute) -> Int 
 pub fn Forecast.deepest_drain(self, equipment: Equipment, start: Minute, resume: Minute) -> Int? {
   require start < resume
   claim if result is some(minutes) { minutes >= resume - start and resume < @end() }
+  claim if result is some(minutes) { @refills(equipment, start, resume, minutes) }
 
   load = equipment.load_watts * 1000
   deadline = min(resume + longest_recharge, @end())
   var owed = load * (resume - start), deepest = owed, at = resume
+  proof pause_drains(self, equipment, start, resume)
   while at < deadline {
+    invariant resume <= at and 0 < owed <= deepest
+    invariant @is_followed(equipment, start, resume, at, owed, deepest)
+
     next = min((at / hour + 1) * hour, deadline)
     supply = @panel_milliwatts(equipment, at) * trusted_percent / 100
+    proof hour_drains(self, equipment, start, resume, at, next, supply, owed, deepest)
     owed += (load - supply) * (next - at)
-    if owed <= 0 { return deepest.ceil_div(load) }
+    if owed <= 0 {
+      proof refilled(self, equipment, start, resume, next, deepest, deepest.ceil_div(load))
+      return deepest.ceil_div(load)
+    }
+
     deepest = max(deepest, owed)
     at = next
   }
