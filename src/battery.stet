@@ -19,11 +19,14 @@ pub spec data Truth { start: Int, fall_per_minute: Int }
 
 pub spec fn Truth.after(self, minutes: Int) -> Int { @start - @fall_per_minute * minutes }
 
+// The meter could show this reading after these minutes.
+pub spec fn Truth.reads(self, minutes: Int, reading: Int) -> Bool {
+  (@after(minutes) - reading * 1000).abs() <= 5000
+}
+
 // This battery could have given these readings.
 pub spec fn Truth.explains(self, discharge: Discharge) -> Bool {
-  @fall_per_minute >= 0
-    and (@start - discharge.from * 1000).abs() <= 5000
-    and (@after(discharge.minutes) - discharge.to * 1000).abs() <= 5000
+  @fall_per_minute >= 0 and @reads(0, discharge.from) and @reads(discharge.minutes, discharge.to)
 }
 
 // The lowest that the voltage could be once the battery has run for `minutes` in all.
@@ -76,11 +79,22 @@ pub fn Discharge.estimate(self) -> Estimate? {
   drop = @from - @to
   if drop <= meter_step { return none }
   scaled = (full - empty) * @minutes
-  Estimate {
-    at_least: scaled / @largest_drop(),
-    likely: scaled / drop,
-    at_most: scaled.ceil_div(drop - meter_step),
+  at_least = scaled / @largest_drop()
+  at_most = scaled.ceil_div(drop - meter_step)
+
+  // Without this step the proof needs a long search, which any nearby edit can upset.
+  prove every truth: Truth {
+    if truth.explains(self) {
+      truth.fall_per_minute * at_least <= (full - empty) * 1000
+        and truth.fall_per_minute * at_most >= (full - empty) * 1000
+    }
+  } by {
+    spec span = (full - empty) * 1000
+    scales(truth.fall_per_minute, @minutes, at_least, @largest_drop() * 1000, span)
+    scales(-truth.fall_per_minute, @minutes, at_most, (meter_step - drop) * 1000, -span)
   }
+
+  Estimate { at_least, likely: scaled / drop, at_most }
 }
 
 // A voltage that seems to have risen counts as level.

@@ -57,7 +57,13 @@ pub fn Campaign.new(network: Network, forecast: Forecast) -> Campaign {
 
 // Takes in each tower's voltage, or none if it didn't answer, and returns the orders to send.
 pub fn Campaign.check(edit self, now: Minute, voltages: [Millivolts?]) -> List<Message> {
-  claim every message in result { @roster.covers(message, now) }
+  claim every message in result { @roster.covers(message, now, voltages) }
+
+  // A trial's first reading is the one that its own tower gave at the check that started it.
+  claim every trial in @roster.trials {
+    trial.starts_with(now, voltages)
+      or any earlier in old @roster.trials { trial.continues(earlier) }
+  }
 
   for tower, voltage in voltages {
     if voltage is not none { @last_heard[tower] = now }
@@ -68,13 +74,21 @@ pub fn Campaign.check(edit self, now: Minute, voltages: [Millivolts?]) -> List<M
     @events.push(Event { at: now, tower: trial.tower, change: :recharged })
   }
 
+  spec staying = @roster
   @stop_needed_trials(now)
   for kind in [Kind.short, :full] {
-    for tower in @waiting_for(kind) { @consider(tower, now, voltages[tower]) }
+    invariant @roster.extends(staying, now, voltages)
+
+    for tower in @waiting_for(kind) {
+      invariant @roster.extends(staying, now, voltages)
+
+      @consider(tower, now, voltages[tower])
+    }
   }
 
   messages = @roster.step(now, voltages, @forecast)
   @note_endings(now)
+  prove @roster.extends(staying, now, voltages)
   messages
 }
 
@@ -121,6 +135,8 @@ fn Campaign.waiting_for(self, kind: Kind) -> List<TowerId> {
 }
 
 fn Campaign.consider(edit self, tower: TowerId, now: Minute, voltage: Millivolts?) {
+  claim @roster.adds_at_most(old @roster, tower, now, voltage)
+
   if @try_start(tower, now, voltage) is some(obstacle) {
     if @progress[tower] is :waiting(earlier) and closeness(obstacle) >= closeness(earlier) {
       @progress[tower] = :waiting(obstacle)
@@ -180,6 +196,8 @@ fn Campaign.blocked(self, tower: TowerId, village: VillageId, missing: [TowerId]
 
 // Ends the full trials along a village's remaining route, if its others have gone silent.
 fn Campaign.stop_needed_trials(edit self, now: Minute) {
+  claim @roster.continues(old @roster)
+
   silent = @silent_for(minutes_until_presumed_dark, now)
   if silent.is_empty() { return }
   for village in @roster.network.depending_on(@roster.out(), silent) {

@@ -1,4 +1,6 @@
 // The towers that are out, which means being tested or recharged.
+part proofs/starts
+
 import ./battery { Millivolts }
 import ./forecast { Forecast, Minute }
 import ./network { Network, TowerId, VillageId }
@@ -21,13 +23,27 @@ pub fn Roster.out(self) -> List<TowerId> { @trials.map(trial => trial.tower) }
 
 pub fn Roster.trial_of(self, tower: TowerId) -> Trial { @trials[@position(tower)] }
 
-// A pause order is dated now and goes to a tower that's out, whose trial remembers its expiry.
-pub spec fn Roster.covers(self, message: Message, now: Minute) -> Bool {
+// A pause order is dated now and goes to a tower that's out, whose trial remembers its expiry. By
+// that tower's own reading, the order is safe for its battery.
+pub spec fn Roster.covers(self, message: Message, now: Minute, voltages: [Millivolts?]) -> Bool {
   if message.order is :pause(order) {
-    order.issued == now and any trial in @trials {
-      trial.tower == message.tower and order.expires <= trial.ordered_until
-    }
+    order.issued == now
+      and order.expires <= now + 15
+      and message.tower < voltages.size
+      and voltages[message.tower] is some(reading)
+      and any trial in @trials {
+        trial.tower == message.tower
+          and order.expires <= trial.ordered_until
+          and trial.keeps_floor(order, reading)
+      }
   }
+}
+
+// The same trials are out as in `earlier`, on the same map.
+pub spec fn Roster.continues(self, earlier: Roster) -> Bool {
+  @network == earlier.network
+    and @trials.size == earlier.trials.size
+    and every at, trial in @trials { trial.continues(earlier.trials[at]) }
 }
 
 // Starts a trial, or says why it can't start now.
@@ -39,6 +55,7 @@ pub fn Roster.admit(
   voltage: Millivolts,
 ) -> Conflict? {
   require not @out().has(tower)
+  proved require voltage >= battery.full
   claim (result is none) == match kind {
     :full => @network.survives((old self).out() + [tower])
     :short => (old @trials).is_empty()
@@ -65,7 +82,8 @@ pub fn Roster.step(
   forecast: Forecast,
 ) -> List<Message> {
   claim @out() == (old self).out()
-  claim every message in result { @covers(message, now) }
+  claim @continues(old self)
+  claim every message in result { @covers(message, now, voltages) }
 
   var messages = List<Message>()
   for edit trial in @trials {

@@ -1,5 +1,6 @@
 // Runs a campaign over the radio.
 import tasks
+import ./battery { Millivolts }
 import ./campaign { Campaign }
 import ./forecast { Minute }
 import ./radio
@@ -18,12 +19,12 @@ pub fn run(edit campaign: Campaign, wait_until: fn(Minute), log: fn(Str)) {
     // A canceled survey would make every tower look silent.
     if tasks.is_canceled() {
       messages = campaign.interrupt(now)
-      _ = as_cleanup(() => send_orders(campaign, messages, now))
+      _ = as_cleanup(() => send_orders(campaign, messages, now, voltages))
       return log_events(edit campaign, log)
     }
 
     messages = campaign.check(now, voltages)
-    for at, is_acknowledged in send_orders(campaign, messages, now) {
+    for at, is_acknowledged in send_orders(campaign, messages, now, voltages) {
       if is_acknowledged { campaign.confirm(messages[at]) }
     }
 
@@ -33,8 +34,13 @@ pub fn run(edit campaign: Campaign, wait_until: fn(Minute), log: fn(Str)) {
 }
 
 // Every order leaves through here, so the roster's claims cover every tower that's ever paused.
-fn send_orders(campaign: Campaign, messages: [Message], now: Minute) -> List<Bool> {
-  proved require every message in messages { campaign.roster.covers(message, now) }
+fn send_orders(
+  campaign: Campaign,
+  messages: [Message],
+  now: Minute,
+  voltages: [Millivolts?],
+) -> List<Bool> {
+  proved require every message in messages { campaign.roster.covers(message, now, voltages) }
 
   radio.deliver(messages)
 }

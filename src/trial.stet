@@ -1,5 +1,5 @@
 // One tower's trial, from its first pause order until its battery is full again.
-import ./battery { Discharge, Estimate, Millivolts }
+import ./battery { Discharge, Estimate, Millivolts, Truth }
 import ./forecast { Forecast, Minute }
 import ./network { Equipment, TowerId, VillageId }
 
@@ -35,7 +35,7 @@ pub type Trial {
   pub readonly tower: TowerId,
   pub readonly kind: Kind,
   pub readonly started: Minute,
-  start_voltage: Millivolts,
+  pub readonly start_voltage: Millivolts,
   pub readonly discharge: Discharge? = none,  // up to the latest reading during the pause
   pub readonly ending: Ending? = none,
 
@@ -45,9 +45,48 @@ pub type Trial {
   confirmed_until: Minute,
 }
   claim if @kind is :short { @ordered_until <= @started + short_trial_minutes }
+  claim @start_voltage >= 25_600
+  claim if @discharge is some(seen) { seen.from == @start_voltage }
+
+// The spec functions below have NOTES.md's numbers written out, so that they also judge the
+// constants above.
+
+// This battery could have read `start_voltage` when the trial began, and `reading` now. The first
+// order is sent blind, so there it's also taken to be one that would still be running in an hour.
+pub spec fn Trial.could_have(self, truth: Truth, now: Int, reading: Int) -> Bool {
+  truth.fall_per_minute >= 0
+    and truth.reads(0, @start_voltage)
+    and truth.reads(now - @started, reading)
+    and (now > @started or truth.after(60) > 22_800_000)
+}
+
+// Rule 4: even if this order runs to its expiry, the battery is still at or above its floor.
+pub spec fn Trial.keeps_floor(self, order: PauseOrder, reading: Int) -> Bool {
+  every truth: Truth {
+    if @could_have(truth, order.issued, reading) {
+      truth.after(order.expires - @started) >= if @kind is :full { 24_200_000 } else { 24_800_000 }
+    }
+  }
+}
+
+// The trial begins now, from its own tower's reading.
+pub spec fn Trial.starts_with(self, now: Minute, voltages: [Millivolts?]) -> Bool {
+  @started == now and @tower < voltages.size and voltages[@tower] == @start_voltage
+}
+
+// This is the same trial as `earlier`, and it has forgotten none of its orders.
+pub spec fn Trial.continues(self, earlier: Trial) -> Bool {
+  @tower == earlier.tower
+    and @kind == earlier.kind
+    and @started == earlier.started
+    and @start_voltage == earlier.start_voltage
+    and @ordered_until >= earlier.ordered_until
+}
 
 // The pause begins with the first call of `step`, which has to be at the same time.
 pub fn Trial.new(tower: TowerId, kind: Kind, now: Minute, voltage: Millivolts) -> Trial {
+  proved require voltage >= battery.full
+
   Trial {
     tower,
     kind,
@@ -67,21 +106,27 @@ pub fn Trial.step(
   forecast: Forecast,
 ) -> Order? {
   require now >= @started
-  claim @tower == old @tower and @kind == old @kind and @started == old @started
-  claim @ordered_until >= old @ordered_until
+  claim @continues(old self)
   claim if result is some(:pause(order)) {
     old @ending is none and order.issued == now and order.expires <= @ordered_until
   }
 
-  // After the first order, no battery that fits the readings reaches the floor before the expiry.
-  claim if result is some(:pause(order)) and now > @started {
-    @discharge is some(seen)
+  claim if result is some(:pause(order)) {
+    voltage is some(reading) and @keeps_floor(order, reading)
+  }
+
+  // A renewal records the reading that it rests on.
+  claim if result is some(:pause(_)) and now > @started {
+    @discharge is some(seen) and seen.to == voltage and seen.minutes == now - @started
+  }
+
+  // No reading counts unless the tower had acknowledged a pause that lasted until then.
+  claim @discharge == old @discharge
+    or now <= old @confirmed_until
+      and old @ending is none
+      and @discharge is some(seen)
       and seen.to == voltage
       and seen.minutes == now - @started
-      and every truth: battery.Truth {
-        if truth.explains(seen) { truth.after(order.expires - @started) >= @kind.floor * 1000 }
-      }
-  }
 
   if @ending is none {
     if voltage is some(reading) and now <= @confirmed_until {

@@ -62,6 +62,13 @@ test "a trial stops if the days ahead couldn't recharge it" {
   expect trial.ending == :too_little_sun and trial.ordered_until == last_same_day_resume
 }
 
+test "a battery that starts above 25.60 V is measured from its own first reading" {
+  var trial = Trial(0, :full, noon, 25_700)
+  if trial.hear(noon, 25_700) is some(:pause(order)) { trial.confirm(order) }
+  _ = trial.hear(noon + 15, 25_650)
+  expect trial.discharge == Discharge { minutes: 15, from: 25_700, to: 25_650 }
+}
+
 test "a trial carries on through a silence that its order outlasts" {
   var trial = begun(:full)
   expect trial.hear(noon + 5, none) is none and trial.hear(noon + 10, none) is none
