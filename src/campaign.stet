@@ -44,6 +44,8 @@ pub type Campaign {
   events: List<Event> = [],
   pub readonly is_interrupted: Bool = false,
 }
+  // A first order is sent blind, so all that keeps it safe is when its trial was allowed to start.
+  claim @roster.began_in_sun(@forecast)
 
 pub fn Campaign.new(network: Network, forecast: Forecast) -> Campaign {
   Campaign {
@@ -57,7 +59,7 @@ pub fn Campaign.new(network: Network, forecast: Forecast) -> Campaign {
 
 // Takes in each tower's voltage, or none if it didn't answer, and returns the orders to send.
 pub fn Campaign.check(edit self, now: Minute, voltages: [Millivolts?]) -> List<Message> {
-  claim every message in result { @roster.covers(message, now, voltages) }
+  claim every message in result { @roster.covers(message, now, voltages, @forecast) }
 
   // A trial's first reading is the one that its own tower gave at the check that started it.
   claim every trial in @roster.trials {

@@ -1,5 +1,6 @@
 import ./forecast { Percent, hour }
-import ./samples { forecast_of, network_of, two_ridges }
+import ./network { Equipment }
+import ./samples { equipped, forecast_of, network_of, two_ridges, usual }
 import ./watchdog
 
 const noon = 12 * hour
@@ -59,6 +60,16 @@ test "a trial needs an answer, a full battery and enough of the day's sun" {
 
   campaign.hear(16 * hour, [full, low])
   expect campaign.outcome(0) == :skipped(:no_sun)
+}
+
+test "whether there's enough sun to start depends on the tower's own panel and load" {
+  poor = each(Equipment { ..usual, panel_watts: 100 }, Equipment { ..usual, load_watts: 250 })
+  poor_tower = each(0, 1)
+  equipment = List.filled_by(2, tower => if tower == poor_tower { poor } else { usual })
+  var campaign = sunny_week(equipped(two_uplinks(), equipment))
+  campaign.hear(14 * hour, [full, full])
+  expect campaign.started() == [1 - poor_tower]
+  expect campaign.outcome(poor_tower) == :skipped(:no_sun)
 }
 
 test "a skipped tower is explained by the closest that it came" {

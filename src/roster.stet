@@ -24,18 +24,37 @@ pub fn Roster.out(self) -> List<TowerId> { @trials.map(trial => trial.tower) }
 pub fn Roster.trial_of(self, tower: TowerId) -> Trial { @trials[@position(tower)] }
 
 // A pause order is dated now and goes to a tower that's out, whose trial remembers its expiry. By
-// that tower's own reading, the order is safe for its battery.
-pub spec fn Roster.covers(self, message: Message, now: Minute, voltages: [Millivolts?]) -> Bool {
+// that tower's own reading and equipment, the order is safe for its battery.
+pub spec fn Roster.covers(
+  self,
+  message: Message,
+  now: Minute,
+  voltages: [Millivolts?],
+  forecast: Forecast,
+) -> Bool {
   if message.order is :pause(order) {
     order.issued == now
       and order.expires <= now + 15
-      and message.tower < voltages.size
+      and message.tower < min(voltages.size, @network.towers.size)
       and voltages[message.tower] is some(reading)
       and any trial in @trials {
         trial.tower == message.tower
           and order.expires <= trial.ordered_until
           and trial.keeps_floor(order, reading)
+          and trial.keeps_running(
+            order,
+            reading,
+            @network.towers[message.tower].equipment,
+            forecast,
+          )
       }
+  }
+}
+
+pub spec fn Roster.began_in_sun(self, forecast: Forecast) -> Bool {
+  every trial in @trials {
+    trial.tower < @network.towers.size
+      and trial.began_in_sun(@network.towers[trial.tower].equipment, forecast)
   }
 }
 
@@ -81,9 +100,10 @@ pub fn Roster.step(
   voltages: [Millivolts?],
   forecast: Forecast,
 ) -> List<Message> {
+  proved require @began_in_sun(forecast)
   claim @out() == (old self).out()
   claim @continues(old self)
-  claim every message in result { @covers(message, now, voltages) }
+  claim every message in result { @covers(message, now, voltages, forecast) }
 
   var messages = List<Message>()
   for edit trial in @trials {

@@ -40,7 +40,9 @@ fn send_orders(
   now: Minute,
   voltages: [Millivolts?],
 ) -> List<Bool> {
-  proved require every message in messages { campaign.roster.covers(message, now, voltages) }
+  proved require every message in messages {
+    campaign.roster.covers(message, now, voltages, campaign.forecast)
+  }
 
   radio.deliver(messages)
 }

@@ -69,6 +69,30 @@ pub spec fn Trial.keeps_floor(self, order: PauseOrder, reading: Int) -> Bool {
   }
 }
 
+// Rule 5: even if this order runs to its expiry, the forecast refills the battery before the tower
+// goes dark. After a renewal, it doesn't sink under the reserve either.
+pub spec fn Trial.keeps_running(
+  self,
+  order: PauseOrder,
+  reading: Int,
+  equipment: Equipment,
+  forecast: Forecast,
+) -> Bool {
+  any drain: Int {
+    forecast.refills(equipment, @started, order.expires, drain) and every truth: Truth {
+      if @could_have(truth, order.issued, reading) {
+        truth.after(drain) > 22_800_000
+          and (order.issued == @started or truth.after(drain) >= 23_400_000)
+      }
+    }
+  }
+}
+
+// The forecast would make up for the first hour's pause before the battery sank any further.
+pub spec fn Trial.began_in_sun(self, equipment: Equipment, forecast: Forecast) -> Bool {
+  forecast.refills(equipment, @started, @started + 60, 60)
+}
+
 // The trial begins now, from its own tower's reading.
 pub spec fn Trial.starts_with(self, now: Minute, voltages: [Millivolts?]) -> Bool {
   @started == now and @tower < voltages.size and voltages[@tower] == @start_voltage
@@ -106,13 +130,16 @@ pub fn Trial.step(
   forecast: Forecast,
 ) -> Order? {
   require now >= @started
+  proved require @began_in_sun(equipment, forecast)
   claim @continues(old self)
   claim if result is some(:pause(order)) {
     old @ending is none and order.issued == now and order.expires <= @ordered_until
   }
 
   claim if result is some(:pause(order)) {
-    voltage is some(reading) and @keeps_floor(order, reading)
+    voltage is some(reading)
+      and @keeps_floor(order, reading)
+      and @keeps_running(order, reading, equipment, forecast)
   }
 
   // A renewal records the reading that it rests on.
