@@ -67,6 +67,16 @@ pub fn Campaign.check(edit self, now: Minute, voltages: [Millivolts?]) -> List<M
       or any earlier in old @roster.trials { trial.continues(earlier) }
   }
 
+  // Rule 6: a tower stays out until it reads full, with all of its orders expired.
+  claim every earlier in old @roster.trials {
+    (any trial in @roster.trials { trial.continues(earlier) })
+      or now >= earlier.ordered_until
+        and voltages[earlier.tower] is some(voltage)
+        and voltage >= 25_600
+  }
+
+  claim @roster.network == old @roster.network and @forecast == old @forecast
+
   for tower, voltage in voltages {
     if voltage is not none { @last_heard[tower] = now }
   }
@@ -96,12 +106,16 @@ pub fn Campaign.check(edit self, now: Minute, voltages: [Millivolts?]) -> List<M
 
 // Records that a message from `check` was acknowledged.
 pub fn Campaign.confirm(edit self, message: Message) {
+  claim @roster.continues(old @roster) and @forecast == old @forecast
+
   if message.order is :pause(order) { @roster.confirm(message.tower, order) }
 }
 
 // Ends every trial, and returns an order to resume for each tower that's out.
 pub fn Campaign.interrupt(edit self, now: Minute) -> List<Message> {
   claim every message in result { message.order is :resume }
+  claim result.map(message => message.tower) == @roster.out()
+  claim @roster.continues(old @roster)
 
   @is_interrupted = true
   out = @roster.out()

@@ -44,12 +44,12 @@ pub type Trial {
   pub readonly ordered_until: Minute,
   confirmed_until: Minute,
 }
-  claim if @kind is :short { @ordered_until <= @started + short_trial_minutes }
+  claim if @kind is :short { @ordered_until <= @started + 60 }
   claim @start_voltage >= 25_600
   claim if @discharge is some(seen) { seen.from == @start_voltage }
 
-// The spec functions below have NOTES.md's numbers written out, so that they also judge the
-// constants above.
+// The claims and spec functions here have the rules' numbers written out, so that they also judge
+// the constants.
 
 // This battery could have read `start_voltage` when the trial began, and `reading` now. The first
 // order is sent blind, so there it's also taken to be one that would still be running in an hour.
