@@ -88,10 +88,6 @@ pub fn Discharge.estimate(self) -> Estimate? {
       truth.fall_per_minute * at_least <= (full - empty) * 1000
         and truth.fall_per_minute * at_most >= (full - empty) * 1000
     }
-  } by {
-    spec span = (full - empty) * 1000
-    scales(truth.fall_per_minute, @minutes, at_least, @largest_drop() * 1000, span)
-    scales(-truth.fall_per_minute, @minutes, at_most, (meter_step - drop) * 1000, -span)
   }
 
   Estimate { at_least, likely: scaled / drop, at_most }

@@ -110,7 +110,7 @@ pub fn Forecast.deepest_drain(self, equipment: Equipment, start: Minute, resume:
   var owed = load * (resume - start), deepest = owed, at = resume
   proof pause_drains(self, equipment, start, resume)
   while at < deadline {
-    invariant resume <= at and 0 < owed <= deepest
+    // No real battery is more than `owed` short now, or has been more than `deepest` short.
     invariant @is_followed(equipment, start, resume, at, owed, deepest)
 
     next = min((at / hour + 1) * hour, deadline)

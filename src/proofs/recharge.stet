@@ -91,10 +91,6 @@ proof fn hour_drains(
 
   load = equipment.load_watts * 1000
   after = owed + (load - supply) * (next - at)
-  prove every minute in at..next { forecast.planned_milliwatts(equipment, minute) >= supply } by {
-    prove minute / 60 == at / 60
-    prove minute / 1440 == at / 1440 and minute % 1440 / 60 == at % 1440 / 60
-  }
 
   prove every charging: Charging {
     if forecast.allows(charging, equipment, resume) {
