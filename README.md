@@ -50,20 +50,39 @@ reads full again. Endurance is the time from full to 22.80 V at the measured rat
 allows for the meter's 10 mV steps. NOTES.md has the finer rules and the open questions.
 
 ## What's proved, and what isn't
-Proved, for any map as it was read:
+Proved about the network, for any map as it was read:
 - While a full trial is under way or recharging, or more than one tower is out, every village has a
   route that avoids all the towers that are out. The route search misses no route, and invents none.
 - A tower with no alternative route only ever has a short trial, with no other tower out, and none of
   its orders lasts past that trial's hour.
 - A pause order goes only to a tower that's out, and is dated at the current check. The tower stays
   out until it reads full and all its orders have expired.
-- For a battery whose voltage falls evenly, and given its first and latest readings: an order is
-  renewed only if the battery can't reach its floor before the expiry, and the real endurance lies in
-  the estimate's range. That the right readings are used, and the floors' values, are only tested.
+
+Proved about the batteries, for every pause order, even if contact is lost and it runs to its expiry:
+- The battery stays at or above its floor, 24.20 V or 24.80 V, until the order expires.
+- If from then on its own panel gives at least 80% of what's forecast, the battery is back at its
+  starting charge before the forecast ends, and the tower doesn't go dark meanwhile. After a
+  renewal, the battery doesn't sink under 23.40 V either.
+
+Also proved: a trial starts from its own tower's reading of at least 25.60 V, and measures the fall
+from that reading. The real endurance lies in the estimate's range.
+
+Where those proofs stop:
+- They take the voltage to fall evenly, the meter to be within 5 mV, and the map's load and panel to
+  be right. They share the planner's table of a clear day's sun. The battery's health can be
+  anything, except as follows.
+- A first order is proved safe only for a battery that would still be running after an hour's pause.
+  It may cost up to an hour of the battery, so the 23.40 V reserve isn't proved for it.
+- They begin at the readings that a check is given, and end at the orders that are handed to the
+  radio. That the calls reach the right towers, and that an order only counts as acknowledged when
+  it was, is only tested. The estimate relies on that, as it needs an unbroken pause.
+- They say that no order is unsafe. That trials do start, and go on as long as they may, is only
+  tested.
 
 Checked whenever an order is made: it expires within 15 minutes.
 
-Only tested: that the first order of a trial is safe, the sunshine rules, silent towers, the order of
-trials, Ctrl-C, reading the files, and the report. Whole runs on generated maps, weather and
-batteries, and runs with lost or late radio calls, are checked minute by minute against a separate
-model of the rules. A script runs 500 towers, which takes about a second. 3,000 take about 40 s.
+Only tested: the three days allowed for a recharge, silent towers, the order of trials, Ctrl-C,
+reading the files, the simulator, and the report, including how it prints an estimate. Whole runs on
+generated maps, weather and equipment, and runs with lost or late radio calls, are checked minute by
+minute against a separate model of the rules. Silences are tried for every set of towers on generated
+rings of six. A script runs 500 towers, which takes about a second. 3,000 take about 40 s.
