@@ -91,6 +91,19 @@ test "in good weather every tower is tested, some of them together" {
   expect finished.ending(4) == :time_up
 }
 
+// Every battery is full at the first check, at midnight, when there's never enough sun to start.
+test "a sunny forecast isn't blamed for a tower that went silent, or never filled up" {
+  network = network_of(1, [0], [], [[0]])
+  forecast = forecast_of([100, 100])
+
+  silent_since = each(5, 8 * 60)  // At 08:00 there's enough sun, but the battery isn't full yet.
+  silent = run_watched(network, forecast, Conditions { silences: [silence(0, silent_since, 2880)] })
+  expect silent.campaign.outcome(0) == :skipped(:silent)
+
+  dull = run_watched(network, forecast, Conditions { sun_percent: [15, 15] })
+  expect dull.campaign.outcome(0) == :skipped(:not_full)
+}
+
 // Every battery is rated for at least 34 hours, so it lasts an hour even at 3% health.
 table Kit       | battery_wh: Int | load_watts: Int | panel_watts: Int {
   usual         | 2400            | 50              | 500
