@@ -87,6 +87,45 @@ test "of two times that it came as close, the later one explains it" {
   expect campaign.outcome(2) is :skipped(:cuts_off(0, _))
 }
 
+type Reading = no_answer | part_charged | charged
+
+// There's enough sun for a trial if a tower that was ready would start one.
+fn has_enough_sun(network: Network, forecast: Forecast, now: Minute) -> Bool {
+  var campaign = Campaign(network, forecast)
+  campaign.hear(now, [full])
+  campaign.started() == [0]
+}
+
+test "a tower is skipped for what stopped it when there was last enough sun, if there ever was" (
+  clouds: [Percent; 3],
+  checks: List<(u8, Reading)>,
+) {
+  network = network_of(1, [0], [], [[0]])
+  forecast = forecast_of(clouds.map(cloud => 100 - cloud))
+  var campaign = Campaign(network, forecast), now = 0, expected: Obstacle = :no_sun
+  for (wait, reading) in checks {
+    now += (Int(wait) + 1) * 5
+    campaign.hear(now, [
+      match reading {
+        :no_answer => none
+        :part_charged => low
+        :charged => full
+      },
+    ])
+
+    if has_enough_sun(network, forecast, now) {
+      if reading is :charged {
+        expect campaign.started() == [0]
+        return
+      }
+
+      expected = if reading is :no_answer { :silent } else { :not_full }
+    }
+
+    expect campaign.outcome(0) == :skipped(expected)
+  }
+}
+
 test "an interruption doesn't replace the reason for which a trial had already ended" {
   var campaign = sunny_week(two_uplinks())
   campaign.hear(noon, [full, full])
