@@ -38,7 +38,8 @@
   reserve is the limit for that.
 - Plans count on 80% of the forecast sunshine. A clear day runs from 06:00 to 18:00.
 - A tower whose voltage fell by 10 mV or less isn't ranked. Ties keep the map's order.
-- A skipped tower's reason comes from the last of the times that it came closest to starting.
+- A skipped tower's reason comes from the last time that it was ready, or else from the last time
+  that enough sun was forecast for it. The sun is blamed only if there never was enough.
 - A map is refused if it has no villages, a village with no route, or two names that differ only in
   case. Links go both ways, and villages don't relay. Any file is refused for an unknown field.
 - The simulated radio is separate from the network, so only a tower's own silence or empty battery

@@ -10,19 +10,19 @@ const minutes_until_presumed_dark = 15
 
 // Why a tower's trial couldn't start.
 pub type Obstacle =
+  | no_sun
   | silent
   | not_full
-  | no_sun
   | gave_way
   | cuts_off(village: VillageId, missing: TowerId)
   | not_alone(out: TowerId)
 
-// A skipped tower is explained by the latest of the times that it came closest to starting.
+// A skipped tower is explained by the latest of the times that it came closest to starting. No
+// tower could start without the sun, so those times say nothing about the tower itself.
 table closeness(obstacle: Obstacle) -> Int {
-  :silent                                       => 0
-  :not_full                                     => 1
-  :no_sun                                       => 2
-  :gave_way or :cuts_off(_, _) or :not_alone(_) => 3
+  :no_sun                                       => 0
+  :silent or :not_full                          => 1
+  :gave_way or :cuts_off(_, _) or :not_alone(_) => 2
 }
 
 type Progress = waiting(Obstacle) | testing | recharging | recharged(Trial)
@@ -52,7 +52,7 @@ pub fn Campaign.new(network: Network, forecast: Forecast) -> Campaign {
     roster: Roster(network),
     forecast,
     dependents: List.filled_by(network.towers.size, tower => network.cut_off([tower])),
-    progress: List<Progress>.filled(network.towers.size, :waiting(:silent)),
+    progress: List<Progress>.filled(network.towers.size, :waiting(:no_sun)),
     last_heard: List<Minute>.filled(network.towers.size, 0),
   }
 }
@@ -165,9 +165,9 @@ fn Campaign.consider(edit self, tower: TowerId, now: Minute, voltage: Millivolts
 }
 
 fn Campaign.try_start(edit self, tower: TowerId, now: Minute, voltage: Millivolts?) -> Obstacle? {
+  if not @has_sun_to_start(tower, now) { return :no_sun }
   reading = voltage else return :silent
   if reading < battery.full { return :not_full }
-  if not @has_sun_to_start(tower, now) { return :no_sun }
   if @kind_for(tower) is :full {
     if @is_turn_of_short_trials(now) { return :gave_way }
 

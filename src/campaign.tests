@@ -58,6 +58,7 @@ test "a trial needs an answer, a full battery and enough of the day's sun" {
   campaign.hear(noon, [none, low])
   expect campaign.outcome(0) == :skipped(:silent) and campaign.outcome(1) == :skipped(:not_full)
 
+  campaign = sunny_week(two_uplinks())
   campaign.hear(16 * hour, [full, low])
   expect campaign.outcome(0) == :skipped(:no_sun)
 }

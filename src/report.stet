@@ -115,9 +115,10 @@ fn ending_reason(campaign: Campaign, ending: Ending) -> Text {
 fn skip_reason(campaign: Campaign, obstacle: Obstacle) -> Text {
   if campaign.is_interrupted { return "The command was interrupted before its turn" }
   match obstacle {
-    :silent => "It never answered"
-    :not_full => "Its battery was never seen full, so check its panel"
-    :no_sun => "Whenever it was full, too little sun was forecast to make up for a trial that day"
+    :no_sun => "The forecast never had enough sun for its panel to make up for a trial that day"
+    :silent => "When enough sun for a trial was last forecast, it didn't answer"
+    :not_full =>
+      "When enough sun for a trial was last forecast, its battery wasn't full, so check its panel"
     :gave_way => "When it was last ready, towers with no alternative route were going first"
     :cuts_off(village, missing) =>
       "When it was last ready, {village_name(campaign, village)} couldn't"

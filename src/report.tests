@@ -36,9 +36,11 @@ test "the weakest battery comes first, and a range is rounded outward" {
 }
 
 test "towers that got no estimate are all explained" {
-  var campaign = sunny_week(network_of(5, [0, 1, 2, 3, 4], [], [[0], [0], [1]]))
+  network = network_of(5, [0, 1, 2, 3, 4], [], [[0], [0], [1]])
+  small_panel = Equipment { ..usual, panel_watts: 60 }
+  var campaign = sunny_week(equipped(network, [usual, usual, usual, usual, small_panel]))
   hear(edit campaign, noon, [25_600, 25_600, none, 25_000, 25_000])
-  hear(edit campaign, noon + 15, [none, none, none, none, none])
+  hear(edit campaign, noon + 15, [none, none, none, 25_000, none])
   hear(edit campaign, 17 * hour, [25_600, 25_000, none, 25_000, 25_600])
   expect render(campaign) == """
     No battery's endurance could be estimated.
@@ -48,9 +50,9 @@ test "towers that got no estimate are all explained" {
 
     Skipped
       T1: It has no alternative route, so it has to be tested alone. When it was last ready, T0 was out.
-      T2: It never answered.
-      T3: Its battery was never seen full, so check its panel.
-      T4: Whenever it was full, too little sun was forecast to make up for a trial that day.
+      T2: When enough sun for a trial was last forecast, it didn't answer.
+      T3: When enough sun for a trial was last forecast, its battery wasn't full, so check its panel.
+      T4: The forecast never had enough sun for its panel to make up for a trial that day.
 
     """
 }
