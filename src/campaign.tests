@@ -163,6 +163,14 @@ test "a village that's beyond help doesn't hold up trials elsewhere" {
   expect campaign.started() == [0]
 }
 
+// V0 has the routes T0-T1 and T2, and T2 has long been silent.
+test "one missed check on a village's last route doesn't free the rest of that route for a trial" {
+  var campaign = sunny_week(network_of(3, [0, 2], [(0, 1)], [[1, 2]]))
+  campaign.hear(noon, [full, full, none])
+  campaign.hear(noon + 5, [full, none, none])
+  expect campaign.started() == []
+}
+
 test "a trial ends when a village's other route has been silent for 15 minutes" {
   var campaign = sunny_week(network_of(4, [0, 1, 2, 3], [], [[0, 1], [2, 3]]))
   campaign.hear(noon, [full; 4])
