@@ -267,3 +267,31 @@ test "whichever towers go silent, trials cost no village the connection that it 
     }
   }
 }
+
+type MissedChecks = Int where 0 <= it <= 4
+
+test "towers that went silent at different times let just those trials start that leave a route" (
+  ring: Ring,
+  missed: [MissedChecks; 6],
+) {
+  var campaign = sunny_week(ring.network())
+  for to_go in reverse 0..=4 {
+    answer = if to_go == 0 { full } else { low }
+    voltages = List.filled_by(6, tower => if to_go < missed[tower] { none } else { answer })
+    campaign.hear(day + noon - to_go * 5, voltages)
+  }
+
+  // A village is beyond help only if it has had no route for three checks, which is 15 minutes.
+  towers = List<TowerId>.filled_by(6, tower => tower)
+  within_help = campaign.connections(towers.filter(tower => missed[tower] >= 3))
+  silent = towers.filter(tower => missed[tower] > 0)
+  out = campaign.roster.out()
+  if campaign.roster.trials.any(trial => trial.kind is :full) {
+    expect campaign.connections(silent + out) == within_help
+  }
+
+  for tower in towers.filter(tower => not (silent + out).has(tower)) {
+    expect campaign.connections(out + [tower]).has(false)
+      or campaign.connections(silent + out + [tower]) != within_help
+  }
+}
