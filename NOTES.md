@@ -32,7 +32,8 @@
   of the forecast has gone. Otherwise towers start in the map's order.
 - A tower that missed the latest check doesn't count as an alternative route when a trial starts.
   After 15 minutes of silence, full trials on the route that a village is left with are ended.
-- A village that silent towers have already cut off doesn't hold up trials elsewhere.
+- A village that's cut off by towers that have been silent for 15 minutes doesn't hold up any trial.
+  Until they have, no full trial starts.
 - A tower that never reads full again stays out for the rest of the run, and the report lists it.
 - A trial that ends at night leaves the battery sinking below the floor until sunrise. The 23.40 V
   reserve is the limit for that.

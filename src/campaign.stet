@@ -5,7 +5,8 @@ import ./network { Network, TowerId, VillageId }
 import ./roster { Message, Roster }
 import ./trial { Ending, Kind, Trial, short_trial_minutes }
 
-// A missed check or two is usually just the radio, and no reason to end another tower's trial.
+// A missed check or two is usually just the radio, and no reason to end another tower's trial or to
+// give a village up.
 const minutes_until_presumed_dark = 15
 
 // Why a tower's trial couldn't start.
@@ -171,12 +172,14 @@ fn Campaign.try_start(edit self, tower: TowerId, now: Minute, voltage: Millivolt
   if @kind_for(tower) is :full {
     if @is_turn_of_short_trials(now) { return :gave_way }
 
-    // A tower that doesn't answer may be dark, so it's no use as an alternative route.
+    // A tower that doesn't answer may be dark, so it's no use as an alternative route. But it may
+    // well be working, so only a long silence puts a village beyond help.
     silent = @silent_for(1, now)
     if not silent.is_empty() {
-      out = @roster.out()
-      if @roster.network.depending_on(out + [tower], silent).first() is some(village) {
-        return @blocked(tower, village, out + silent)
+      missing = @roster.out() + silent
+      dark = @silent_for(minutes_until_presumed_dark, now)
+      if @roster.network.depending_on(missing + [tower], dark).first() is some(village) {
+        return @blocked(tower, village, missing)
       }
     }
   }
