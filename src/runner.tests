@@ -167,10 +167,8 @@ fn lowest_while_paused(minutes_it_lasts: Int) -> Int {
   lowest / 1000
 }
 
-// This is the limit that NOTES.md puts on rules 4 and 5.
-test "the first order is sent blind, so a battery that lasts five minutes goes dark under it" {
-  expect lowest_while_paused(5) == 22_800
-  expect lowest_while_paused(60) >= 24_800
+test "the first order doesn't take a nearly dead battery below its floor" {
+  expect lowest_while_paused(each(5, 15, 60)) >= 24_800
 }
 
 type Spot = Int where 0 <= it < 5
