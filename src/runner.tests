@@ -104,7 +104,6 @@ test "a sunny forecast isn't blamed for a tower that went silent, or never fille
   expect dull.campaign.outcome(0) == :skipped(:not_full)
 }
 
-// Every battery is rated for at least 34 hours, so it lasts an hour even at 3% health.
 table Kit       | battery_wh: Int | load_watts: Int | panel_watts: Int {
   usual         | 2400            | 50              | 500
   small_panel   | 2400            | 40              | 130
@@ -171,6 +170,26 @@ test "the first order doesn't take a nearly dead battery below its floor" {
   expect lowest_while_paused(each(5, 15, 60)) >= 24_800
 }
 
+type FewMinutes = Int where 1 <= it <= 120
+type Early = Int where 0 <= it <= 9 * 60
+
+// The battery is at 1% of its rating, so the map gives no hint of how weak it is.
+test "the rules hold however weak a battery is, and one that outlasts an hour is tested" (
+  minutes_it_lasts: FewMinutes,
+  is_sole_route: Bool,
+  silences: List<(Early, u8)>,
+) {
+  equipment = Equipment { battery_wh: minutes_it_lasts * 100, load_watts: 60, panel_watts: 600 }
+  network = equipped(network_of(1, [0], [], if is_sole_route { [[0]] } else { [] }), [equipment])
+  conditions = Conditions {
+    health_percent: Map.of_pairs([("T0", 1)]),
+    silences: silences.map(((start, minutes)) => silence(0, start, minutes)),
+  }
+
+  finished = run_watched(network, forecast_of([100, 100]), conditions)
+  if minutes_it_lasts > 60 and silences.is_empty() { expect finished.ending(0) is not none }
+}
+
 type Spot = Int where 0 <= it < 5
 type Sun = List<Percent> where 1 <= it.size <= 4
 
@@ -187,7 +206,7 @@ data Landscape {
 }
 
 type Weather = as_forecast | dullest_planned | surprise(Sun)
-type Wear = Int where 0 <= it <= 97  // Even the worst lasts the hour that the rules assume.
+type Wear = Int where 0 <= it <= 99
 type Daytime = Int where 9 * 60 <= it <= 40 * 60
 
 fn Landscape.network(self) -> Network {
