@@ -6,8 +6,8 @@
   short trial, and the recharge after it, run with no other tower out. That's safe but slow: a
   network of many such towers needs a long forecast.
 - **What are the real voltages and times?** SPEC.md gives none. Every tower is taken to have a 24 V
-  bank whose voltage falls evenly from 25.60 V (full) to 22.80 V (the tower goes dark), and to last
-  at least an hour. The cooperative should check these, the floors, and the short trial's one hour.
+  bank whose voltage falls evenly from 25.60 V (full) to 22.80 V (the tower goes dark). The
+  cooperative should check these, the floors, and the short trial's one hour.
 
 ## Rules that must always hold
 1. A full trial starts only if every village stays connected without all the towers that are being
@@ -16,9 +16,8 @@
 3. Every pause order carries its own expiry, so a tower that loses contact starts charging again
    within 15 minutes.
 4. No battery is below its safe floor while its charging is paused, even if contact is lost at the
-   worst moment. (The first order is sent blind, so this needs a battery that lasts an hour.)
-5. If the sun shines as forecast, no trial makes a tower go dark. (This too needs a battery that
-   lasts an hour. One that lasts five minutes goes dark under its first order.)
+   worst moment.
+5. If the sun shines as forecast, no trial makes a tower go dark.
 6. A tower counts as out until it has been seen full again, with no pause order still in force.
 7. The report accounts for every tower: its estimate is honest about its error, and a trial that was
    shortened or skipped has a reason.

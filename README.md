@@ -40,9 +40,9 @@ A pause order expires after at most 15 minutes. It's renewed only if, at the wor
 readings allow, the battery would stay above its floor until the new expiry. The forecast also has to
 refill it within three days, without its sinking under 23.40 V in the nights between.
 
-The first order is sent blind, before there's any rate to go by. So the floor, and the promise that
-no tower goes dark, need a battery that lasts an hour. One that lasts five minutes goes dark under
-its first order.
+The first order is sent before there's any rate to go by, and is safe for a battery that lasts an
+hour. So a tower isn't paused until it has answered after an hour of darkness, which is from 19:00 to
+06:00, or from 01:00 on the first night. A weaker battery is skipped, and the report says to check it.
 
 A full trial has a floor of 24.20 V. A tower with no alternative route gets the short trial, which is
 at most an hour, has a floor of 24.80 V, and runs alone. Either way the tower counts as out until it

@@ -1,6 +1,6 @@
 // Decides at each check which trials start, and keeps what the report needs about every tower.
 import ./battery { Millivolts }
-import ./forecast { Forecast, Minute, day }
+import ./forecast { Forecast, Minute, day, ends_dark_hour }
 import ./network { Network, TowerId, VillageId }
 import ./roster { Message, Roster }
 import ./trial { Ending, Kind, Trial, short_trial_minutes }
@@ -14,6 +14,7 @@ pub type Obstacle =
   | no_sun
   | silent
   | not_full
+  | not_heard_at_night
   | gave_way
   | cuts_off(village: VillageId, missing: TowerId)
   | not_alone(out: TowerId)
@@ -22,7 +23,7 @@ pub type Obstacle =
 // tower could start without the sun, so those times say nothing about the tower itself.
 table closeness(obstacle: Obstacle) -> Int {
   :no_sun                                       => 0
-  :silent or :not_full                          => 1
+  :silent or :not_full or :not_heard_at_night   => 1
   :gave_way or :cuts_off(_, _) or :not_alone(_) => 2
 }
 
@@ -41,6 +42,9 @@ pub type Campaign {
   pub readonly dependents: List<List<VillageId>>,
   progress: List<Progress>,
   last_heard: List<Minute>,
+
+  // The towers that have answered after an hour of darkness, so their batteries last that long.
+  heard_at_night: Set<TowerId> = Set(),
   last_short_start: Minute = 0,
   events: List<Event> = [],
   pub readonly is_interrupted: Bool = false,
@@ -79,7 +83,9 @@ pub fn Campaign.check(edit self, now: Minute, voltages: [Millivolts?]) -> List<M
   claim @roster.network == old @roster.network and @forecast == old @forecast
 
   for tower, voltage in voltages {
-    if voltage is not none { @last_heard[tower] = now }
+    if voltage is none { continue }
+    @last_heard[tower] = now
+    if ends_dark_hour(now) { @heard_at_night.add(tower) }
   }
 
   for trial in @roster.release(now, voltages) {
@@ -169,6 +175,9 @@ fn Campaign.try_start(edit self, tower: TowerId, now: Minute, voltage: Millivolt
   if not @has_sun_to_start(tower, now) { return :no_sun }
   reading = voltage else return :silent
   if reading < battery.full { return :not_full }
+
+  // The first order comes before there's a rate to go by, and could drain a weaker battery flat.
+  if not @heard_at_night.has(tower) { return :not_heard_at_night }
   if @kind_for(tower) is :full {
     if @is_turn_of_short_trials(now) { return :gave_way }
 
@@ -191,7 +200,7 @@ fn Campaign.try_start(edit self, tower: TowerId, now: Minute, voltage: Millivolt
   }
 }
 
-// Nothing is known yet of the battery's health. So the sun has to make up for the first hour before
+// The battery is only known to last an hour. So the sun has to make up for the first hour before
 // the battery sinks any further, and a short trial leaves it as ready for the night as it was.
 fn Campaign.has_sun_to_start(self, tower: TowerId, now: Minute) -> Bool {
   equipment = @roster.network.towers[tower].equipment

@@ -1,13 +1,13 @@
 import ./forecast { Percent, hour }
 import ./network { Equipment }
-import ./samples { equipped, forecast_of, network_of, two_ridges, usual }
+import ./samples { after_first_night, equipped, forecast_of, network_of, two_ridges, usual }
 import ./watchdog
 
 const noon = 12 * hour
 const full: Millivolts? = 25_600
 const low: Millivolts? = 25_000
 
-fn sunny_week(network: Network) -> Campaign { Campaign(network, forecast_of([100; 7])) }
+fn sunny_week(network: Network) -> Campaign { after_first_night(network, forecast_of([100; 7])) }
 
 // Makes a check in which every order is acknowledged.
 fn Campaign.hear(edit self, now: Minute, voltages: [Millivolts?]) {
@@ -44,7 +44,7 @@ test "full trials hold back for a short one that isn't ready, but only for a day
 test "each short trial earns the next another day, in the first half of the forecast" {
   days = each(2, 7)
   network = network_of(3, [0, 1, 2], [], [[0], [1]])
-  var campaign = Campaign(network, forecast_of(List<Percent>.filled(days, 100)))
+  var campaign = after_first_night(network, forecast_of(List<Percent>.filled(days, 100)))
   campaign.hear(noon, [full, low, full])
   campaign.hear(noon + 15, [none, low, full])
   expect campaign.started() == [0]
@@ -61,6 +61,18 @@ test "a trial needs an answer, a full battery and enough of the day's sun" {
   campaign = sunny_week(two_uplinks())
   campaign.hear(16 * hour, [full, low])
   expect campaign.outcome(0) == :skipped(:no_sun)
+}
+
+test "a trial needs its own tower to have answered after an hour of darkness" {
+  heard = each(0..(day + noon) / 5) * 5
+  tower = each(0, 1)
+  var campaign = Campaign(two_uplinks(), forecast_of([100; 7]))
+  campaign.hear(heard, List.filled_by(2, other => if other == tower { low } else { none }))
+  campaign.hear(day + noon, [full, full])
+
+  is_night = hour <= heard <= 6 * hour or 19 * hour <= heard <= day + 6 * hour
+  expect campaign.started() == if is_night { [tower] } else { [] }
+  expect campaign.outcome(1 - tower) == :skipped(:not_heard_at_night)
 }
 
 test "whether there's enough sun to start depends on the tower's own panel and load" {
@@ -92,7 +104,7 @@ type Reading = no_answer | part_charged | charged
 
 // There's enough sun for a trial if a tower that was ready would start one.
 fn has_enough_sun(network: Network, forecast: Forecast, now: Minute) -> Bool {
-  var campaign = Campaign(network, forecast)
+  var campaign = after_first_night(network, forecast)
   campaign.hear(now, [full])
   campaign.started() == [0]
 }
@@ -103,7 +115,7 @@ test "a tower is skipped for what stopped it when there was last enough sun, if 
 ) {
   network = network_of(1, [0], [], [[0]])
   forecast = forecast_of(clouds.map(cloud => 100 - cloud))
-  var campaign = Campaign(network, forecast), now = 0, expected: Obstacle = :no_sun
+  var campaign = after_first_night(network, forecast), now = hour, expected: Obstacle = :no_sun
   for (wait, reading) in checks {
     now += (Int(wait) + 1) * 5
     campaign.hear(now, [

@@ -45,6 +45,11 @@ pub fn Forecast.panel_milliwatts(self, equipment: Equipment, at: Minute) -> Int 
   equipment.panel_watts * clear_day[at % day / hour] * @sun_percent[at / day] / 10
 }
 
+// Whatever the weather, every tower has been running on its battery for the hour before `at`.
+pub fn ends_dark_hour(at: Minute) -> Bool {
+  at >= hour and clear_day[(at - hour) % day / hour] == 0 and clear_day[(at - 1) % day / hour] == 0
+}
+
 // What a panel really gives its battery, in milliwatts, in each minute of the forecast.
 pub spec data Charging { milliwatts: List<Int> }
 

@@ -59,6 +59,20 @@ test "the simulated conditions show up in the report" {
   })
 }
 
+test "a battery that can't last an hour isn't paused, and the report says so" {
+  with_tool(() => {
+    write_file("dead", `{"health_percent": {"Mohare": 1}}`)
+    report = """
+      No battery's endurance could be estimated.
+
+      Skipped
+        Mohare: When enough sun for a trial was last forecast, it hadn't yet answered after an hour of darkness. Its battery may be too weak to pause, so check it.
+
+      """
+    expect run_command("map forecast --conditions dead") == CommandResult { stdout: report }
+  })
+}
+
 test "the speed changes how long a run takes, and nothing else" {
   with_tool(() => {
     expected = run_command("map forecast --conditions worn")

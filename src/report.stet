@@ -119,6 +119,8 @@ fn skip_reason(campaign: Campaign, obstacle: Obstacle) -> Text {
     :silent => "When enough sun for a trial was last forecast, it didn't answer"
     :not_full =>
       "When enough sun for a trial was last forecast, its battery wasn't full, so check its panel"
+    :not_heard_at_night => "When enough sun for a trial was last forecast, it hadn't yet answered"
+      + " after an hour of darkness. Its battery may be too weak to pause, so check it"
     :gave_way => "When it was last ready, towers with no alternative route were going first"
     :cuts_off(village, missing) =>
       "When it was last ready, {village_name(campaign, village)} couldn't"

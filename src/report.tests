@@ -1,10 +1,10 @@
 import ./forecast { Minute, hour }
 import ./network { Equipment, Network }
-import ./samples { equipped, forecast_of, network_of, usual }
+import ./samples { after_first_night, equipped, forecast_of, network_of, usual }
 
 const noon = 12 * hour
 
-fn sunny_week(network: Network) -> Campaign { Campaign(network, forecast_of([100; 7])) }
+fn sunny_week(network: Network) -> Campaign { after_first_night(network, forecast_of([100; 7])) }
 
 fn hear(edit campaign: Campaign, now: Minute, voltages: [Millivolts?]) {
   for message in campaign.check(now, voltages) { campaign.confirm(message) }

@@ -167,7 +167,7 @@ fn lowest_while_paused(minutes_it_lasts: Int) -> Int {
 }
 
 test "the first order doesn't take a nearly dead battery below its floor" {
-  expect lowest_while_paused(each(5, 15, 60)) >= 24_800
+  expect lowest_while_paused(each(5, 15, 60, 61)) >= 24_800
 }
 
 type FewMinutes = Int where 1 <= it <= 120

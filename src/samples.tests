@@ -1,5 +1,7 @@
 // Small networks and forecasts that several modules' tests share.
 import time
+import ./battery { Millivolts }
+import ./campaign { Campaign }
 import ./forecast { Forecast, Percent }
 import ./network { Equipment, Network, Tower, TowerId, Village }
 
@@ -48,4 +50,11 @@ pub fn two_ridges() -> Network {
 
 pub fn forecast_of(sun_percent: [Percent]) -> Forecast {
   Forecast { first_day: time.Date { year: 2027, month: 5, day: 10 }, sun_percent }
+}
+
+// A campaign in which every tower has answered at 01:00, as it has to before it's tested.
+pub fn after_first_night(network: Network, forecast: Forecast) -> Campaign {
+  var campaign = Campaign(network, forecast)
+  _ = campaign.check(60, List<Millivolts?>.filled(network.towers.size, 25_540))
+  campaign
 }
