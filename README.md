@@ -64,15 +64,17 @@ Proved about the batteries, for every pause order, even if contact is lost and i
   starting charge before the forecast ends, and the tower doesn't go dark meanwhile. After a
   renewal, the battery doesn't sink under 23.40 V either.
 
-Also proved: a trial starts from its own tower's reading of at least 25.60 V, and measures the fall
-from that reading. The real endurance lies in the estimate's range.
+Also proved: a trial starts only once its own tower has answered after an hour of darkness. It starts
+from that tower's reading of at least 25.60 V, and measures the fall from that reading. The real
+endurance lies in the estimate's range.
 
 Where those proofs stop:
 - They take the voltage to fall evenly, the meter to be within 5 mV, and the map's load and panel to
   be right. They share the planner's table of a clear day's sun. The battery's health can be
   anything, except as follows.
 - A first order is proved safe only for a battery that would still be running after an hour's pause.
-  It may cost up to an hour of the battery, so the 23.40 V reserve isn't proved for it.
+  That the answer at night shows this is only tested. The order may cost up to an hour of the
+  battery, so the 23.40 V reserve is only tested for it too.
 - They begin at the readings that a check is given, and end at the orders that are handed to the
   radio. That the calls reach the right towers, and that an order only counts as acknowledged when
   it was, is only tested. The estimate relies on that, as it needs an unbroken pause.

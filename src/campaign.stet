@@ -49,10 +49,16 @@ pub type Campaign {
   events: List<Event> = [],
   pub readonly is_interrupted: Bool = false,
 }
-  // A first order is sent blind, so all that keeps it safe is when its trial was allowed to start.
+  // A first order has no rate to go by, so all that keeps it safe is when its trial could start.
   claim @roster.began_in_sun(@forecast)
+  claim every trial in @roster.trials { @heard_at_night.has(trial.tower) }
+
+// This is from 19:00 to 06:00, and at least an hour into the run.
+spec fn is_deep_night(at: Minute) -> Bool { at >= 60 and (at % 1440 <= 360 or at % 1440 >= 1140) }
 
 pub fn Campaign.new(network: Network, forecast: Forecast) -> Campaign {
+  claim every tower: TowerId { not result.heard_at_night.has(tower) }
+
   Campaign {
     roster: Roster(network),
     forecast,
@@ -78,6 +84,12 @@ pub fn Campaign.check(edit self, now: Minute, voltages: [Millivolts?]) -> List<M
       or now >= earlier.ordered_until
         and voltages[earlier.tower] is some(voltage)
         and voltage >= 25_600
+  }
+
+  // Only a tower's own answer at night shows that its battery lasts an hour.
+  claim every tower in @heard_at_night {
+    (old @heard_at_night).has(tower)
+      or is_deep_night(now) and tower < voltages.size and voltages[tower] is not none
   }
 
   claim @roster.network == old @roster.network and @forecast == old @forecast
@@ -114,6 +126,7 @@ pub fn Campaign.check(edit self, now: Minute, voltages: [Millivolts?]) -> List<M
 // Records that a message from `check` was acknowledged.
 pub fn Campaign.confirm(edit self, message: Message) {
   claim @roster.continues(old @roster) and @forecast == old @forecast
+  claim @heard_at_night == old @heard_at_night
 
   if message.order is :pause(order) { @roster.confirm(message.tower, order) }
 }
@@ -122,7 +135,7 @@ pub fn Campaign.confirm(edit self, message: Message) {
 pub fn Campaign.interrupt(edit self, now: Minute) -> List<Message> {
   claim every message in result { message.order is :resume }
   claim result.map(message => message.tower) == @roster.out()
-  claim @roster.continues(old @roster)
+  claim @roster.continues(old @roster) and @heard_at_night == old @heard_at_night
 
   @is_interrupted = true
   out = @roster.out()

@@ -52,7 +52,7 @@ pub type Trial {
 // the constants.
 
 // This battery could have read `start_voltage` when the trial began, and `reading` now. The first
-// order is sent blind, so there it's also taken to be one that would still be running in an hour.
+// order has no rate to go by, so there it's also taken to last an hour, as it was seen to at night.
 pub spec fn Trial.could_have(self, truth: Truth, now: Int, reading: Int) -> Bool {
   truth.fall_per_minute >= 0
     and truth.reads(0, @start_voltage)
