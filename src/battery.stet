@@ -66,12 +66,13 @@ pub fn Discharge.estimate(self) -> Estimate? {
   claim (result is none) == (@from - @to <= 10)
   claim if result is some(estimate) { estimate.at_least <= estimate.likely <= estimate.at_most }
 
-  // The real battery isn't empty before `at_least`, and is by `at_most`.
+  // The real battery isn't empty before `at_least`, and is by `at_most`. The fall from 25.60 V to
+  // 22.80 V is written out, so that this also judges the constants.
   claim if result is some(estimate) {
     every truth: Truth {
       if truth.explains(self) {
-        truth.fall_per_minute * estimate.at_least <= (full - empty) * 1000
-          and truth.fall_per_minute * estimate.at_most >= (full - empty) * 1000
+        truth.fall_per_minute * estimate.at_least <= 2_800_000
+          and truth.fall_per_minute * estimate.at_most >= 2_800_000
       }
     }
   }
@@ -85,8 +86,7 @@ pub fn Discharge.estimate(self) -> Estimate? {
   // Without this step the proof needs a long search, which any nearby edit can upset.
   prove every truth: Truth {
     if truth.explains(self) {
-      truth.fall_per_minute * at_least <= (full - empty) * 1000
-        and truth.fall_per_minute * at_most >= (full - empty) * 1000
+      truth.fall_per_minute * at_least <= 2_800_000 and truth.fall_per_minute * at_most >= 2_800_000
     }
   }
 
