@@ -8,6 +8,18 @@
 - **What are the real voltages and times?** SPEC.md gives none. Every tower is taken to have a 24 V
   bank whose voltage falls evenly from 25.60 V (full) to 22.80 V (the tower goes dark). The
   cooperative should check these, the floors, and the short trial's one hour.
+- **Should a battery stay above its floor after the trial too?** SPEC.md only ends the trial there.
+  One that ends at night leaves the battery sinking until sunrise, as far as the 23.40 V reserve.
+  Keeping to the floor all night would be gentler, but would end more trials on their first day.
+- **Should trials react when the forecast turns out wrong?** SPEC.md plans by expected sunshine, and
+  nothing compares that with what comes. If a day that was forecast clear is sunless, a 43-hour
+  battery that was on trial goes dark, where an untested one doesn't. Rule 1 still leaves each
+  village another route. The alternative is to end trials when the other towers fail to refill.
+- **Should a village that looks cut off still protect its towers?** Once all its routes have been
+  silent for 15 minutes it holds up no trial, even on those routes, though it may be just the radio.
+  Rule 1 still holds on the map. The alternative lets one dead tower stop every full trial.
+- **Should a battery that lasts an hour or less be ranked?** It can't be paused safely, so it's
+  skipped, and the report says to check it. Its fall on the first night could give it an estimate.
 
 ## Rules that must always hold
 1. A full trial starts only if every village stays connected without all the towers that are being
@@ -34,8 +46,6 @@
 - A village that's cut off by towers that have been silent for 15 minutes doesn't hold up any trial.
   Until they have, no full trial starts.
 - A tower that never reads full again stays out for the rest of the run, and the report lists it.
-- A trial that ends at night leaves the battery sinking below the floor until sunrise. The 23.40 V
-  reserve is the limit for that.
 - Plans count on 80% of the forecast sunshine. A clear day runs from 06:00 to 18:00.
 - A tower whose voltage fell by 10 mV or less isn't ranked. Ties keep the map's order.
 - A skipped tower's reason comes from the last time that it was ready, or else from the last time

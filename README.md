@@ -41,8 +41,8 @@ readings allow, the battery would stay above its floor until the new expiry. The
 refill it within three days, without its sinking under 23.40 V in the nights between.
 
 The first order is sent before there's any rate to go by, and is safe for a battery that lasts an
-hour. So a tower isn't paused until it has answered after an hour of darkness, which is from 19:00 to
-06:00, or from 01:00 on the first night. A weaker battery is skipped, and the report says to check it.
+hour. So a tower isn't paused until it has answered after an hour of darkness: between 19:00 and
+06:00, or from 01:00 on the first night. A weaker battery is skipped, and the report says so.
 
 A full trial has a floor of 24.20 V. A tower with no alternative route gets the short trial, which is
 at most an hour, has a floor of 24.80 V, and runs alone. Either way the tower counts as out until it
@@ -86,5 +86,6 @@ Checked whenever an order is made: it expires within 15 minutes.
 Only tested: the three days allowed for a recharge, silent towers, the order of trials, Ctrl-C,
 reading the files, the simulator, and the report, including how it prints an estimate. Whole runs on
 generated maps, weather and equipment, and runs with lost or late radio calls, are checked minute by
-minute against a separate model of the rules. Silences are tried for every set of towers on generated
-rings of six. A script runs 500 towers, which takes about a second. 3,000 take about 40 s.
+minute against a separate model of the rules, with batteries that last as little as a minute.
+Silences are tried for every set of towers on generated rings of six, and with generated starting
+times. A script runs 500 towers, which takes about a second. 3,000 take about 40 s.

@@ -42,12 +42,12 @@ pub type Campaign {
   pub readonly dependents: List<List<VillageId>>,
   progress: List<Progress>,
   last_heard: List<Minute>,
-
-  // The towers that have answered after an hour of darkness, so their batteries last that long.
-  heard_at_night: Set<TowerId> = Set(),
   last_short_start: Minute = 0,
   events: List<Event> = [],
   pub readonly is_interrupted: Bool = false,
+
+  // The towers that have answered after an hour of darkness, so their batteries last that long.
+  heard_at_night: Set<TowerId> = Set(),
 }
   // A first order has no rate to go by, so all that keeps it safe is when its trial could start.
   claim @roster.began_in_sun(@forecast)
@@ -191,6 +191,7 @@ fn Campaign.try_start(edit self, tower: TowerId, now: Minute, voltage: Millivolt
 
   // The first order comes before there's a rate to go by, and could drain a weaker battery flat.
   if not @heard_at_night.has(tower) { return :not_heard_at_night }
+
   if @kind_for(tower) is :full {
     if @is_turn_of_short_trials(now) { return :gave_way }
 
