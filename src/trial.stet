@@ -11,9 +11,6 @@ pub table Kind | floor: Millivolts {
 pub const short_trial_minutes = 60
 pub const longest_order_minutes = 15
 
-// A battery goes on sinking after a trial until the sun is up. It has to stay above this.
-pub const reserve: Millivolts = 23_400
-
 // The tower starts charging again by itself at `expires`. That's a time and not a duration, so an
 // order that's delivered late or twice can't stretch the pause.
 pub data PauseOrder { issued: Minute, expires: Minute }
@@ -60,17 +57,21 @@ pub spec fn Trial.could_have(self, truth: Truth, now: Int, reading: Int) -> Bool
     and (now > @started or truth.after(60) > 22_800_000)
 }
 
+spec fn Trial.floor_microvolts(self) -> Int {
+  if @kind is :full { 24_200_000 } else { 24_800_000 }
+}
+
 // Rule 4: even if this order runs to its expiry, the battery is still at or above its floor.
 pub spec fn Trial.keeps_floor(self, order: PauseOrder, reading: Int) -> Bool {
   every truth: Truth {
     if @could_have(truth, order.issued, reading) {
-      truth.after(order.expires - @started) >= if @kind is :full { 24_200_000 } else { 24_800_000 }
+      truth.after(order.expires - @started) >= @floor_microvolts()
     }
   }
 }
 
 // Rule 5: even if this order runs to its expiry, the forecast refills the battery before the tower
-// goes dark. After a renewal, it doesn't sink under the reserve either.
+// goes dark. After a renewal, it stays at or above its floor all that time.
 pub spec fn Trial.keeps_running(
   self,
   order: PauseOrder,
@@ -82,7 +83,7 @@ pub spec fn Trial.keeps_running(
     forecast.refills(equipment, @started, order.expires, drain) and every truth: Truth {
       if @could_have(truth, order.issued, reading) {
         truth.after(drain) > 22_800_000
-          and (order.issued == @started or truth.after(drain) >= 23_400_000)
+          and (order.issued == @started or truth.after(drain) >= @floor_microvolts())
       }
     }
   }
@@ -184,12 +185,12 @@ fn Trial.next_expiry(self, now: Minute) -> Minute {
 }
 
 // Says why it wouldn't be safe to stay paused until `expires`. Contact may be lost at any moment,
-// so each order has to be safe all the way to its expiry.
+// so each order has to be safe all the way to its expiry, and from then until the battery is full.
 fn Trial.danger(self, expires: Minute, equipment: Equipment, forecast: Forecast) -> Ending? {
   seen = try @discharge
   if seen.lowest_after(expires - @started) < @kind.floor { return :reached_floor }
   drain = forecast.deepest_drain(equipment, @started, expires) else return :too_little_sun
-  if seen.lowest_after(drain) < reserve { :night_ahead } else { none }
+  if seen.lowest_after(drain) < @kind.floor { :night_ahead } else { none }
 }
 
 // Records that the tower acknowledged this order.

@@ -57,6 +57,46 @@ test "a weak battery stops while today's sun can still refill it" {
   expect trial.ending == :night_ahead and trial.ordered_until == last_same_day_resume
 }
 
+// Offers a renewal to a trial that has been paused throughout, and returns its reason for refusing.
+fn refusal(kind: Kind, start: Minute, seen: Discharge, forecast: Forecast) -> Ending? {
+  now = start + seen.minutes
+  var trial = Trial(0, kind, start, seen.from)
+  trial.confirm(PauseOrder { issued: now - 5, expires: now + 10 })
+  order = trial.step(now, seen.to, usual, forecast)
+  expect (order is some(:pause(_))) == (trial.ending is none)
+  trial.ending
+}
+
+// The order would expire at 18:00, and by 07:00 the battery could be down another 975 mV.
+test "a full trial's battery may sink to exactly 24.20 V in the night, and no lower" {
+  lower = each(0, 1)
+  seen = Discharge { minutes: 345, from: 25_620 - lower, to: 25_180 - lower }
+  expect refusal(:full, noon, seen, forecast_of(sunny))
+    == if lower == 0 { none } else { :night_ahead }
+}
+
+// The order would expire at 06:40, and by 07:00 the battery could be down another 365 mV.
+test "a short trial's battery may sink to exactly 24.80 V in the weak sun of dawn, and no lower" {
+  lower = each(0, 1)
+  seen = Discharge { minutes: 25, from: 25_640 - lower, to: 25_170 - lower }
+  expect refusal(:short, 6 * hour, seen, forecast_of(sunny))
+    == if lower == 0 { none } else { :night_ahead }
+}
+
+test "a trial stops if a dull day would take the battery under its floor before it's full" {
+  seen = Discharge { minutes: 345, from: 25_600, to: 25_260 }
+  expect refusal(:full, noon, seen, forecast_of(sunny)) is none
+  expect refusal(:full, noon, seen, forecast_of([100, 20, 100, 100, 100])) == :night_ahead
+}
+
+test "the floor during the order is the first reason, then the sun, and then the floor after it" {
+  weak = Discharge { minutes: 345, from: 25_600, to: 24_600 }
+  weaker = Discharge { ..weak, to: 24_250 }
+  expect refusal(:full, noon, weaker, forecast_of([100])) == :reached_floor
+  expect refusal(:full, noon, weak, forecast_of([100])) == :too_little_sun
+  expect refusal(:full, noon, weak, forecast_of(sunny)) == :night_ahead
+}
+
 test "a trial stops if the days ahead couldn't recharge it" {
   trial = run(:full, 200, [100, 5, 5, 5, 5])
   expect trial.ending == :too_little_sun and trial.ordered_until == last_same_day_resume

@@ -64,15 +64,23 @@ fn Watchdog.check_battery(edit self, tower: Int, was_paused: Bool) {
   microvolts = World.microvolts(tower)
   if was_paused {
     @minutes_paused[tower] += 1
-    expect microvolts >= 24_200_000
-    if @minutes_paused[tower] > 60 or microvolts < 24_800_000 {
-      expect is_everyone_connected(@network, List.filled_by(@is_out.size, other => other == tower))
-    }
+    @check_floor(tower, microvolts)
+    if @minutes_paused[tower] > 60 { expect @has_alternative(tower) }
   } else if microvolts >= 25_595_000 {  // The meter shows this as full.
     @is_out[tower] = false
   }
 
-  if @is_sun_as_planned and @is_out[tower] { expect microvolts >= 23_400_000 }
+  if @is_sun_as_planned and @is_out[tower] { @check_floor(tower, microvolts) }
+}
+
+// Only a full trial may go under 24.80 V.
+fn Watchdog.check_floor(self, tower: Int, microvolts: Int) {
+  expect microvolts >= 24_200_000
+  if microvolts < 24_800_000 { expect @has_alternative(tower) }
+}
+
+fn Watchdog.has_alternative(self, tower: Int) -> Bool {
+  is_everyone_connected(@network, List.filled_by(@is_out.size, other => other == tower))
 }
 
 fn is_everyone_connected(network: Network, is_down: [Bool]) -> Bool {
