@@ -132,3 +132,195 @@ test "a tower that an interruption kept from its trial isn't blamed for it" {
     expect process.stdout().contains("Mohare: The command was interrupted before its turn.")
   })
 }
+
+// The cases from here on are the owner's, for the rule that a battery keeps its floor until it's
+// full.
+
+fn expect_report(map: Str, sun_percent: [Int], conditions: Str, report: Str) {
+  with_tool(() => {
+    write_file("map", map)
+    write_file("forecast", "\{\"first_day\": \"2027-05-10\", \"sun_percent\": {sun_percent}}")
+    write_file("conditions", conditions)
+    run = run_command("map forecast --conditions conditions")
+    expect run.exit_code == 0 and run.stdout == report
+  })
+}
+
+fn two_towers(ramche_wh: Int) -> Text {
+  """
+    \{
+      "towers": [
+        \{"name": "Mohare", "uplink": true, "battery_wh": 2400, "load_watts": 50, "panel_watts": 500},
+        \{"name": "Ramche", "uplink": true, "battery_wh": {ramche_wh}, "load_watts": 50, "panel_watts": 500}
+      ],
+      "links": [],
+      "villages": [\{"name": "Nangi", "towers": ["Mohare", "Ramche"]}]
+    }
+    """
+}
+
+test "on bright days, full trials end on their first afternoon" {
+  conditions = `{"health_percent": {"Mohare": 45, "Ramche": 70}}`
+  report = """
+    Battery endurance, weakest first
+    #  Tower   Hours      Range  Of rating  Trial  Started                   Measured
+    1  Mohare   21.7  21.4-22.1        45%  full   2027-05-10 08:55  5h40m to 24.87 V
+    2  Ramche   33.5  32.8-34.3        70%  full   2027-05-11 09:55  5h45m to 25.12 V
+
+    Shortened
+      Mohare: Ended early, with 5h40m measured: the battery needed the rest of its charge to last until the sun returned.
+      Ramche: Ended early, with 5h45m measured: the battery needed the rest of its charge to last until the sun returned.
+
+    """
+  expect_report(two_towers(2400), [90; 6], conditions, report)
+}
+
+test "a weak battery reaches its floor by day, while a strong one is tested into the night" {
+  conditions = `{"health_percent": {"Mohare": 100, "Ramche": 10}}`
+  report = """
+    Battery endurance, weakest first
+    #  Tower   Hours      Range  Of rating  Trial  Started                    Measured
+    1  Ramche    4.8    4.7-4.9        10%  full   2027-05-10 08:30   2h10m to 24.34 V
+    2  Mohare   47.7  46.9-48.4        99%  full   2027-05-10 11:00  11h55m to 24.90 V
+
+    Shortened
+      Mohare: Ended early, with 11h55m measured: Nangi came to depend on it when another tower went silent.
+
+    """
+  expect_report(two_towers(2400), [100; 6], conditions, report)
+}
+
+test "a strong battery is tested through one night, and stopped before a second" {
+  conditions = `{"health_percent": {"Mohare": 125}}`
+  report = """
+    Battery endurance, weakest first
+    #  Tower   Hours      Range  Of rating  Trial  Started                    Measured
+    1  Ramche   59.8  59.3-60.3       100%  full   2027-05-12 11:05  26h55m to 24.34 V
+    2  Mohare   60.0  59.5-60.5       125%  full   2027-05-10 08:45  28h55m to 24.25 V
+
+    Shortened
+      Mohare: Ended early, with 28h55m measured: the battery needed the rest of its charge to last until the sun returned.
+      Ramche: Ended early, with 26h55m measured: the battery needed the rest of its charge to last until the sun returned.
+
+    """
+  expect_report(two_towers(3000), [100; 7], conditions, report)
+}
+
+test "a dull day in the forecast keeps a trial from running into the night before it" {
+  conditions = `{"health_percent": {"Mohare": 100, "Ramche": 80}}`
+  report = """
+    Battery endurance, weakest first
+    #  Tower   Hours      Range  Of rating  Trial  Started                   Measured
+    1  Ramche   37.9  37.0-38.8        79%  full   2027-05-12 11:05  6h05m to 25.15 V
+    2  Mohare   48.1  46.6-49.6       100%  full   2027-05-10 08:55  5h40m to 25.27 V
+
+    Shortened
+      Mohare: Ended early, with 5h40m measured: the battery needed the rest of its charge to last until the sun returned.
+      Ramche: Ended early, with 6h05m measured: the battery needed the rest of its charge to last until the sun returned.
+
+    """
+  expect_report(two_towers(2400), [90, 20, 90, 90, 90, 90], conditions, report)
+}
+
+test "a trial whose tower goes silent for the night ends with its order" {
+  conditions = """
+    \{
+      "health_percent": \{"Mohare": 70, "Ramche": 70},
+      "silences": [\{"tower": "Mohare", "date": "2027-05-10", "time": "15:00", "minutes": 900}]
+    }
+    """
+  report = """
+    Battery endurance, weakest first
+    #  Tower   Hours      Range  Of rating  Trial  Started                   Measured
+    1  Mohare   33.6  32.9-34.3        70%  full   2027-05-10 08:55  6h00m to 25.10 V
+    2  Ramche   33.8  33.0-34.5        70%  full   2027-05-11 10:00  5h40m to 25.13 V
+
+    Shortened
+      Mohare: Ended early, with 6h00m measured: contact was lost.
+      Ramche: Ended early, with 5h40m measured: the battery needed the rest of its charge to last until the sun returned.
+
+    """
+  expect_report(two_towers(2400), [90; 6], conditions, report)
+}
+
+test "a storm that wasn't forecast finds the tested battery full" {
+  conditions = `{"health_percent": {"Mohare": 70, "Ramche": 45}, "sun_percent": [90, 15]}`
+  report = """
+    Battery endurance, weakest first
+    #  Tower   Hours      Range  Of rating  Trial  Started                   Measured
+    1  Ramche   21.7  21.2-22.3        45%  full   2027-05-12 11:50  3h20m to 25.17 V
+    2  Mohare   33.7  33.0-34.4        70%  full   2027-05-10 08:55  6h30m to 25.06 V
+
+    Shortened
+      Mohare: Ended early, with 6h30m measured: the battery needed the rest of its charge to last until the sun returned.
+      Ramche: Ended early, with 3h20m measured: the battery needed the rest of its charge to last until the sun returned.
+
+    """
+  expect_report(two_towers(2400), [90; 6], conditions, report)
+}
+
+test "a short trial runs its hour, and a battery that's too weak to pause is skipped" {
+  map = """
+    \{
+      "towers": [
+        \{"name": "Khopra", "uplink": true, "battery_wh": 1800, "load_watts": 35, "panel_watts": 350},
+        \{"name": "Beni", "uplink": true, "battery_wh": 400, "load_watts": 50, "panel_watts": 500}
+      ],
+      "links": [],
+      "villages": [\{"name": "Paudwar", "towers": ["Khopra"]}, \{"name": "Nangi", "towers": ["Beni"]}]
+    }
+    """
+  conditions = `{"health_percent": {"Khopra": 54, "Beni": 1}}`
+  report = """
+    Battery endurance, weakest first
+    #  Tower   Hours      Range  Of rating  Trial  Started                   Measured
+    1  Khopra   28.0  25.4-31.2        54%  short  2027-05-10 08:55  1h00m to 25.50 V
+
+    Shortened
+      Khopra: Short trial only, as there's no other route to Paudwar.
+
+    Skipped
+      Beni: When enough sun for a trial was last forecast, it hadn't yet answered after an hour of darkness. Its battery may be too weak to pause, so check it.
+
+    """
+  expect_report(map, [90; 2], conditions, report)
+}
+
+const example_map: [u8] = embed "../examples/map.json"
+const example_forecast: [u8] = embed "../examples/forecast.json"
+const example_conditions: [u8] = embed "../examples/conditions.json"
+
+test "the example in README.md" {
+  report = """
+    Battery endurance, weakest first
+     #  Tower      Hours      Range  Of rating  Trial  Started                    Measured
+     1  Panchase    16.7  16.4-17.0        38%  full   2027-05-15 10:40   4h10m to 24.90 V
+     2  Khopra      28.0  25.4-31.2        54%  short  2027-05-10 08:50   1h00m to 25.50 V
+     3  Tadapani    29.2  28.5-29.9        65%  full   2027-05-12 10:05   4h35m to 25.16 V
+     4  Dhampus     34.1  33.3-35.0        71%  full   2027-05-10 11:10   5h00m to 25.19 V
+     5  Chhomrong   35.0  31.1-40.0        88%  short  2027-05-10 10:00   1h00m to 25.52 V
+     6  Beni        39.4  38.1-40.7        87%  full   2027-05-12 10:15   4h30m to 25.28 V
+     7  Poon Hill   40.1  38.5-41.9        84%  full   2027-05-11 10:20   3h35m to 25.35 V
+     8  Mohare      46.7  46.3-47.1        91%  full   2027-05-15 11:15  23h00m to 24.22 V
+     9  Sarangkot   51.0  50.6-51.5        96%  full   2027-05-10 11:10  25h20m to 24.21 V
+    10  Ramche      60.0  52.5-70.0       100%  full   2027-05-10 12:05   1h30m to 25.53 V
+
+    Shortened
+      Beni: Ended early, with 4h30m measured: the battery needed the rest of its charge to last until the sun returned.
+      Dhampus: Ended early, with 5h00m measured: the battery needed the rest of its charge to last until the sun returned.
+      Panchase: Ended early, with 4h10m measured: the battery needed the rest of its charge to last until the sun returned.
+      Poon Hill: Ended early, with 3h35m measured: contact was lost.
+      Tadapani: Ended early, with 4h35m measured: the battery needed the rest of its charge to last until the sun returned.
+      Khopra: Short trial only, as there's no other route to Paudwar.
+      Chhomrong: Short trial only, as there's no other route to Sinuwa.
+      Ramche: Ended early, with 1h30m measured: the sunshine in the forecast couldn't have made up for any more.
+
+    """
+  with_tool(() => {
+    write_file("map", example_map)
+    write_file("forecast", example_forecast)
+    write_file("conditions", example_conditions)
+    expect run_command("map forecast --conditions conditions --quiet")
+      == CommandResult { stdout: report }
+  })
+}
