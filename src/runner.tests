@@ -190,6 +190,44 @@ test "the rules hold however weak a battery is, and one that outlasts an hour is
   if minutes_it_lasts > 60 and silences.is_empty() { expect finished.ending(0) is not none }
 }
 
+// Runs one tower's trial in good contact, and then again with contact lost for good: just after the
+// first order, and just after the last, which leaves the most to make up. Returns the first run.
+fn run_losing_contact(
+  equipment: Equipment,
+  kind: trial.Kind,
+  forecast: Forecast,
+  sun_percent: [Percent],
+) -> Finished {
+  network = equipped(network_of(1, [0], [], if kind is :short { [[0]] } else { [] }), [equipment])
+  in_contact = run_watched(network, forecast, Conditions { sun_percent })
+  :tested(tested, _) = in_contact.campaign.outcome(0) else return in_contact
+  for lost_at in [tested.started + 1, max(tested.ordered_until - 14, tested.started + 1)] {
+    conditions = Conditions { sun_percent, silences: [silence(0, lost_at, forecast.end())] }
+    expect run_watched(network, forecast, conditions).ending(0) == :lost_contact
+  }
+
+  in_contact
+}
+
+// No rate is known yet, so no proof keeps the first order above the floor. The larger panels fill
+// the battery soon after dawn, when a plan for a dull day can't count on them to carry the load.
+test "a battery that barely lasts an hour keeps its floor after a first order, however early" {
+  equipment = Equipment { battery_wh: 61, load_watts: 60, panel_watts: each(400, 700, 1500, 6000) }
+  forecast = forecast_of([each(35, 100)])
+  sun_percent = each(dullest_planned(forecast), forecast.sun_percent, [100])
+  finished = run_losing_contact(equipment, each(trial.Kind.all), forecast, sun_percent)
+  expect finished.ending(0) is not none
+}
+
+// On each forecast, some of these batteries only just can or can't be tested into the night.
+test "a battery keeps its floor through nights and dull days, even if contact is lost" {
+  hours_it_lasts = each(1..=30) * 4
+  equipment = Equipment { battery_wh: hours_it_lasts * 50, load_watts: 50, panel_watts: 500 }
+  forecast = forecast_of([100, each(100, 30, 0), 100, 100])
+  finished = run_losing_contact(equipment, :full, forecast, dullest_planned(forecast))
+  expect finished.ending(0) is not none
+}
+
 type Spot = Int where 0 <= it < 5
 type Sun = List<Percent> where 1 <= it.size <= 4
 
