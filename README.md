@@ -11,11 +11,11 @@ Events are logged to standard error, unless you pass `--quiet`. The report follo
 
     Battery endurance, weakest first
      #  Tower      Hours      Range  Of rating  Trial  Started                    Measured
-     1  Panchase    16.5  16.3-16.8        38%  full   2027-05-15 10:40   4h15m to 24.88 V
+     1  Panchase    16.7  16.4-17.0        38%  full   2027-05-15 10:40   4h10m to 24.90 V
      2  Khopra      28.0  25.4-31.2        54%  short  2027-05-10 08:50   1h00m to 25.50 V
 
     Shortened
-      Poon Hill: Ended early, with 3h05m measured: contact was lost.
+      Poon Hill: Ended early, with 3h35m measured: contact was lost.
       Khopra: Short trial only, as there's no other route to Paudwar.
 
 The simulation runs as fast as it can. To watch it at an hour a second, add `--speed 3600`. Ctrl-C
@@ -37,8 +37,10 @@ Every five minutes, all the towers are called at once. A trial starts when the b
 (25.60 V), the network can spare the tower, and that day's sun would make up for an hour's pause.
 
 A pause order expires after at most 15 minutes. It's renewed only if, at the worst rate that the
-readings allow, the battery would stay above its floor until the new expiry. The forecast also has to
-refill it within three days, without its sinking under 23.40 V in the nights between.
+readings allow, the battery would stay at or above its floor until the new expiry, and from then
+until it's full again, through any nights and dull days. That's judged on 80% of the forecast
+sunshine, which also has to refill it within three days. So most full trials end on their first
+afternoon, well above the floor, and are listed under Shortened.
 
 The first order is sent before there's any rate to go by, and is safe for a battery that lasts an
 hour. So a tower isn't paused until it has answered after an hour of darkness: between 19:00 and
@@ -47,7 +49,14 @@ hour. So a tower isn't paused until it has answered after an hour of darkness: b
 A full trial has a floor of 24.20 V. A tower with no alternative route gets the short trial, which is
 at most an hour, has a floor of 24.80 V, and runs alone. Either way the tower counts as out until it
 reads full again. Endurance is the time from full to 22.80 V at the measured rate, and its range
-allows for the meter's 10 mV steps. NOTES.md has the finer rules and the open questions.
+allows for the meter's 10 mV steps. NOTES.md has the finer rules.
+
+## Limits
+- **With less than 80% of the forecast sunshine, a tested battery can still sink below its floor or
+  go dark, and this can cut off a village.** Trials don't react to a wrong forecast, since by the time
+  a storm shows, the charge is already spent.
+- Every tower is taken to have a 24 V bank, whose voltage falls evenly from 25.60 V when it's full to
+  22.80 V, where the tower goes dark. The floors and the estimates are right only for such a bank.
 
 ## What's proved, and what isn't
 Proved about the network, for any map as it was read:
@@ -62,7 +71,7 @@ Proved about the batteries, for every pause order, even if contact is lost and i
 - The battery stays at or above its floor, 24.20 V or 24.80 V, until the order expires.
 - If from then on its own panel gives at least 80% of what's forecast, the battery is back at its
   starting charge before the forecast ends, and the tower doesn't go dark meanwhile. After a
-  renewal, the battery doesn't sink under 23.40 V either.
+  renewal, the battery also stays at or above its floor for all that time.
 
 Also proved: a trial starts only once its own tower has answered after an hour of darkness. It starts
 from that tower's reading of at least 25.60 V, and measures the fall from that reading. The real
@@ -73,8 +82,9 @@ Where those proofs stop:
   be right. They share the planner's table of a clear day's sun. The battery's health can be
   anything, except as follows.
 - A first order is proved safe only for a battery that would still be running after an hour's pause.
-  That the answer at night shows this is only tested. The order may cost up to an hour of the
-  battery, so the 23.40 V reserve is only tested for it too.
+  That the answer at night shows this is only tested. So is the floor between that order's expiry
+  and the recharge. It rests on the panel that has just filled the battery going on carrying the
+  load, which holds in the simulator, where a day is equally cloudy throughout.
 - They begin at the readings that a check is given, and end at the orders that are handed to the
   radio. That the calls reach the right towers, and that an order only counts as acknowledged when
   it was, is only tested. The estimate relies on that, as it needs an unbroken pause.
@@ -87,5 +97,6 @@ Only tested: the three days allowed for a recharge, silent towers, the order of 
 reading the files, the simulator, and the report, including how it prints an estimate. Whole runs on
 generated maps, weather and equipment, and runs with lost or late radio calls, are checked minute by
 minute against a separate model of the rules, with batteries that last as little as a minute.
+Given at least 80% of the forecast sun, that includes each battery's floor until it's full again.
 Silences are tried for every set of towers on generated rings of six, and with generated starting
 times. A script runs 500 towers, which takes about a second. 3,000 take about 40 s.
