@@ -18,6 +18,11 @@ None.
 6. A tower counts as out until it has been seen full again, with no pause order still in force.
 7. The report accounts for every tower: its estimate is honest about its error, and a trial that was
    shortened or skipped has a reason.
+8. If the monsoon brings 80% to 100% of the given sunshine, each tower's and village's real hours lie
+   within the outlook's counts, and one that doesn't appear never goes dark or is cut off.
+9. Replacing the listed batteries serves every village, at worst, as well as replacing all the worn
+   and unmeasured ones, and none of them is needless.
+10. Asking for the outlook changes no trial, and nothing above it in the report.
 
 ## Other rules
 - A run starts at midnight on the forecast's first day, with every simulated battery full. It ends
@@ -49,3 +54,12 @@ None.
   case. Links go both ways, and villages don't relay. Any file is refused for an unknown field.
 - The simulated radio is separate from the network, so only a tower's own silence or empty battery
   puts it out of reach.
+- The outlook goes by the ranking's figures as they're printed. So a battery at 79.6% of its rating,
+  which is shown as 80%, isn't worn.
+- The outlook reckons a panel's output as the trials do: rounded down to a milliwatt, and again after
+  taking 80% of it. A battery that ends an hour exactly empty is dark for that hour.
+- Batteries are struck off from the end of the list: first those not measured, from the map's last to
+  its first, and then the worn ones, from the longest lasting to the weakest.
+- The outlook lists towers and villages by their hours at worst, most first. Ties keep the map's
+  order, and a tower that isn't measured counts as dark for the whole monsoon.
+- A Ctrl-C that comes after the trials, while the outlook is being worked out, lets it finish.
