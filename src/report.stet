@@ -2,10 +2,11 @@
 import unicode
 import ./battery { Estimate, Millivolts }
 import ./campaign { Campaign, Event, Obstacle }
+import ./figures { Figures }
 import ./network { TowerId, VillageId }
 import ./trial { Ending, Trial }
 
-data Ranked { trial: Trial, estimate: Estimate }
+data Ranked { trial: Trial, estimate: Estimate, figures: Figures }
 
 pub fn event_line(campaign: Campaign, event: Event) -> Text {
   what = match event.change {
@@ -18,13 +19,11 @@ pub fn event_line(campaign: Campaign, event: Event) -> Text {
 }
 
 pub fn render(campaign: Campaign) -> Text {
-  var ranked = List<Ranked>()
   var shortened = List<Text>(), skipped = List<Text>(), not_recharged = List<Text>()
   for id, tower in campaign.roster.network.towers {
     match campaign.outcome(id) {
       :skipped(obstacle) => skipped.push("{tower.name}: {skip_reason(campaign, obstacle)}.")
       :tested(trial, is_recharged) => {
-        if trial.estimate() is some(estimate) { ranked.push(Ranked { trial, estimate }) }
         remarks = remarks_on(campaign, trial)
         if not remarks.is_empty() { shortened.push("{tower.name}: {remarks.join(" ")}") }
         if not is_recharged {
@@ -35,11 +34,23 @@ pub fn render(campaign: Campaign) -> Text {
     }
   }
 
-  ranked.sort_by(row => row.estimate.likely)
-  ranking(campaign, ranked)
+  ranking(campaign, rank(campaign))
     + section("Shortened", shortened)
     + section("Skipped", skipped)
     + section("Not seen full again, so check these", not_recharged)
+}
+
+// Returns the batteries that have an estimate, weakest first.
+fn rank(campaign: Campaign) -> List<Ranked> {
+  var ranked = List<Ranked>()
+  for id, tower in campaign.roster.network.towers {
+    if campaign.outcome(id) is :tested(trial, _) and trial.estimate() is some(estimate) {
+      ranked.push(Ranked { trial, estimate, figures: Figures(id, tower.equipment, estimate) })
+    }
+  }
+
+  ranked.sort_by(row => row.estimate.likely)
+  ranked
 }
 
 fn ranking(campaign: Campaign, ranked: [Ranked]) -> Text {
@@ -48,16 +59,14 @@ fn ranking(campaign: Campaign, ranked: [Ranked]) -> Text {
   var rows: List<List<Text>> = [
     ["#", "Tower", "Hours", "Range", "Of rating", "Trial", "Started", "Measured"],
   ]
-  for at, Ranked { trial, estimate } in ranked {
-    tower = campaign.roster.network.towers[trial.tower]
+  for at, Ranked { trial, figures, .. } in ranked {
     seen = trial.discharge else panic("an estimate comes from a discharge")
-    rated_minutes = F64(tower.equipment.battery_wh * 60) / F64(tower.equipment.load_watts)
     rows.push([
       "{at + 1}",
-      tower.name,
-      tenths((estimate.likely + 3) / 6),
-      "{tenths(estimate.at_least / 6)}-{tenths(estimate.at_most.ceil_div(6))}",
-      "{(100.0 * F64(estimate.likely) / rated_minutes).to_fixed(0)}%",
+      tower_name(campaign, trial.tower),
+      tenths(figures.likely),
+      "{tenths(figures.low)}-{tenths(figures.high)}",
+      "{figures.percent_of_rating}%",
       "{trial.kind.name}",
       campaign.forecast.label(trial.started),
       "{duration(seen.minutes)} to {volts(seen.to)}",
