@@ -15,7 +15,7 @@ pub const day = 24 * hour
 pub const longest_recharge = 3 * day
 
 // Plans count on only this much of the forecast, to allow for charging losses and stray clouds.
-const trusted_percent = 80
+pub const trusted_percent = 80
 
 // A panel's output in each hour of a clear day, as a percentage of its output at noon.
 const clear_day: [Int; 24] = [
@@ -33,10 +33,13 @@ pub Forecast is Json
 
 pub fn Forecast.end(self) -> Minute { @sun_percent.size * day }
 
+pub fn Forecast.date(self, at: Minute) -> time.Date {
+  @first_day.plus_days(at / day) else panic("the time is within the forecast")
+}
+
 // Formats a time as in "2027-05-10 13:05".
 pub fn Forecast.label(self, at: Minute) -> Text {
-  date = @first_day.plus_days(at / day) else panic("the time is within the forecast")
-  "{date} {(at % day / hour).zero_pad(2)}:{(at % hour).zero_pad(2)}"
+  "{@date(at)} {(at % day / hour).zero_pad(2)}:{(at % hour).zero_pad(2)}"
 }
 
 pub fn Forecast.panel_milliwatts(self, equipment: Equipment, at: Minute) -> Int {

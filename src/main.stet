@@ -1,4 +1,4 @@
-// battery-trials MAP FORECAST [--conditions FILE] [--speed N] [--quiet]
+// battery-trials MAP FORECAST [--conditions FILE] [--monsoon FILE] [--speed N] [--quiet]
 //
 // Runs battery trials at simulated towers. It logs each event to standard error, and prints the
 // report to standard output.
@@ -6,6 +6,7 @@ import cli
 import io
 import json
 import sockets
+import unix
 import ./campaign { Campaign }
 import ./forecast { Forecast }
 import ./map_file
@@ -17,11 +18,15 @@ import ./simulator { Simulator, Speed, World }
 
 claim never uses Radio.send except [runner.send_orders]
 
+const stop_signals: [unix.SignalKind; 3] = [:int, :term, :hup]
+const grace = 10s
+
 // Tests how long each relay tower can run on its battery, without putting a village at risk.
 data Options {
   map: cli.File,          // the towers, their links and the villages
   forecast: cli.File,     // each day's expected sunshine; the trials fit into these days
   conditions: cli.File?,  // the simulated batteries' health, radio silences and real weather
+  monsoon: cli.File?,     // each day's sunshine in the monsoon, for an outlook after the report
   speed: Speed?,          // run only N times faster than real life, so that you can watch
   quiet: Bool,            // don't log the events
 }
@@ -30,6 +35,7 @@ Options is cli.Cli {
   map as "MAP",
   forecast as "FORECAST",
   conditions as "--conditions FILE",
+  monsoon as "--monsoon FILE",
   speed as "--speed N",
   quiet as "-q --quiet"
 }
@@ -42,16 +48,21 @@ fn load<T: Owned, E: Shown>(file: cli.File, parse: fn([u8]) -> T fails E) -> T {
   parse(source) catch e { fail BadInput { message: "{file.path()}: {e}" } }
 }
 
-fn prepare(options: Options) -> (Campaign, Mountain) {
+fn load_forecast(file: cli.File) -> Forecast {
+  load(file, source => json.decode_strict<Forecast>(source))
+}
+
+// Returns the trials, the towers to run them at, and the monsoon if there is one.
+fn prepare(options: Options) -> (Campaign, Mountain, Forecast?) {
   network = load(options.map, source => map_file.parse(source))
-  forecast = load(options.forecast, source => json.decode_strict<Forecast>(source))
+  forecast = load_forecast(options.forecast)
   mountain = if options.conditions is some(file) {
     load(file, source => Mountain(network, forecast, json.decode_strict<Conditions>(source)))
   } else {
     Mountain(network, forecast, Conditions {}) catch _ { panic("no conditions name no towers") }
   }
 
-  (Campaign(network, forecast), mountain)
+  (Campaign(network, forecast), mountain, options.monsoon.map(file => load_forecast(file)))
 }
 
 fn run_trials(edit campaign: Campaign, take mountain: Mountain, options: Options) {
@@ -69,21 +80,33 @@ fn run_trials(edit campaign: Campaign, take mountain: Mountain, options: Options
   }
 }
 
+// Returns any signal that came while the outlook was being worked out. The rest of the report goes
+// out before that, so that however long the outlook takes, it can't cost the trials' results.
+fn print_report(campaign: Campaign, monsoon: Forecast?) -> unix.SignalKind? {
+  io.write_stdout(report.render(campaign))
+  season = try monsoon
+  (outlook, received) =
+    sockets.until_signal(stop_signals, grace, () => { report.render_outlook(campaign, season) })
+
+  io.write_stdout(outlook)
+  received
+}
+
 fn main() -> u8 {
   options = cli.read<Options>("battery-trials") catch e { return cli.report(e) }
-  var (campaign, mountain) = prepare(options) catch e {
+  var (campaign, mountain, monsoon) = prepare(options) catch e {
     return io.report(2, "battery-trials: {e.message}")
   }
 
-  (_, received) = sockets.until_signal([:int, :term, :hup], 10s, () => {
+  (_, during_trials) = sockets.until_signal(stop_signals, grace, () => {
     run_trials(edit campaign, mountain, options)
   })
 
-  io.write_stdout(report.render(campaign)) catch e {
+  during_outlook = print_report(campaign, monsoon) catch e {
     return io.report(3, "battery-trials: the report was lost: {e}")
   }
 
   // Shells expect a program to end by the signal that it received.
-  if received is some(signal) { Signals.exit_with_signal(signal) }
+  if (during_trials else during_outlook) is some(signal) { Signals.exit_with_signal(signal) }
   0
 }

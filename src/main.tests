@@ -24,6 +24,7 @@ fn with_tool(scene: fn()) {
     ("map", one_tower),
     ("forecast", `{"first_day": "2027-05-10", "sun_percent": [100]}`),
     ("worn", worn),
+    ("monsoon", `{"first_day": "2026-12-31", "sun_percent": [0, 0]}`),
   ]
   scenarios.run(main, autostart: false, files: files, scene)
 }
@@ -130,6 +131,62 @@ test "a tower that an interruption kept from its trial isn't blamed for it" {
     process.signal(:term)
     expect process.wait_for_exit(1s) == 143
     expect process.stdout().contains("Mohare: The command was interrupted before its turn.")
+  })
+}
+
+test "the outlook comes last, and changes no trial and nothing above it" {
+  with_tool(() => {
+    plain = run_command("map forecast")
+    outlook = """
+
+      Monsoon outlook, 2026-12-31 to 2027-01-01
+
+      Towers that may go dark
+        Mohare: 0-9 hours, from 2027-01-01 15:00 at the earliest.
+
+      """
+    expect run_command("map forecast --monsoon monsoon")
+      == CommandResult { ..plain, stdout: plain.stdout + outlook }
+  })
+}
+
+test "a bad monsoon is refused as a bad forecast is, before any trial" {
+  with_tool(() => {
+    expect run_command("map forecast --monsoon gone") == refused(`"gone": no such file or folder`)
+
+    write_file(
+      "bad",
+      each(
+        `{"first_day": "2027-07-01", "sun_percent": [40, 101]}`,
+        `{"first_day": "2027-07-01", "sun_percent": []}`,
+        `{"first_day": "2027-07-01", "sun_percent": [40], "rain": 1}`,
+        `{"first_day": "9999-12-31", "sun_percent": [40, 40]}`,
+        "",
+      ),
+    )
+    run = run_command("map forecast --monsoon bad")
+    expect run.exit_code == 2 and run == run_command("map bad")
+  })
+}
+
+test "the outlook follows Ctrl-C too, with the towers that weren't reached as not measured" {
+  with_tool(() => {
+    process = scenarios.start_command("map forecast --monsoon monsoon --speed 60")
+    scenarios.wait(1m)
+    process.signal(:int)
+    expect process.wait_for_exit(1s) == 130
+    expect process.stdout() == """
+      No battery's endurance could be estimated.
+
+      Skipped
+        Mohare: The command was interrupted before its turn.
+
+      Monsoon outlook, 2026-12-31 to 2027-01-01
+
+      Towers that may go dark
+        Mohare: not measured.
+
+      """
   })
 }
 

@@ -3,7 +3,9 @@ import unicode
 import ./battery { Estimate, Millivolts }
 import ./campaign { Campaign, Event, Obstacle }
 import ./figures { Figures }
+import ./forecast { Forecast, hour }
 import ./network { TowerId, VillageId }
+import ./outlook { Outage, Outlook }
 import ./trial { Ending, Trial }
 
 data Ranked { trial: Trial, estimate: Estimate, figures: Figures }
@@ -75,6 +77,37 @@ fn ranking(campaign: Campaign, ranked: [Ranked]) -> Text {
 
   "Battery endurance, weakest first\n"
     + unicode.format_table(rows, [:right, :left, :right, :right, :right, :left, :left, :right])
+}
+
+// Returns what follows the report when there's a monsoon to look ahead to.
+pub fn render_outlook(campaign: Campaign, monsoon: Forecast) -> Text {
+  outlook = Outlook(campaign.roster.network, monsoon, rank(campaign).map(row => row.figures))
+  towers = longest_first(outlook.towers).map(tower => {
+    hours = if outlook.measured[tower] is none {
+      "not measured"
+    } else {
+      outage_hours(monsoon, outlook.towers[tower])
+    }
+
+    "{tower_name(campaign, tower)}: {hours}."
+  })
+
+  "\nMonsoon outlook, {monsoon.first_day} to {monsoon.date(monsoon.end() - 1)}\n"
+    + section("Towers that may go dark", towers)
+}
+
+// Returns the positions of the outages that have any hours at worst. Ties keep their order.
+fn longest_first(outages: [Outage]) -> List<Size> {
+  List<Size>
+    .filled_by(outages.size, at => at)
+    .filter(at => not outages[at].at_worst.is_empty())
+    .sorted_by(at => -outages[at].at_worst.count())
+}
+
+fn outage_hours(monsoon: Forecast, outage: Outage) -> Text {
+  first = outage.at_worst.first_from(0) else panic("only an outage that has hours is listed")
+  "{outage.at_best.count()}-{outage.at_worst.count()} hours,"
+    + " from {monsoon.label(first * hour)} at the earliest"
 }
 
 fn section(title: Str, lines: [Text]) -> Text {
