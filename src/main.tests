@@ -144,6 +144,9 @@ test "the outlook comes last, and changes no trial and nothing above it" {
       Towers that may go dark
         Mohare: 0-9 hours, from 2027-01-01 15:00 at the earliest.
 
+      Villages that may be cut off
+        Nangi: 0-9 hours, from 2027-01-01 15:00 at the earliest.
+
       """
     expect run_command("map forecast --monsoon monsoon")
       == CommandResult { ..plain, stdout: plain.stdout + outlook }
@@ -185,6 +188,9 @@ test "the outlook follows Ctrl-C too, with the towers that weren't reached as no
 
       Towers that may go dark
         Mohare: not measured.
+
+      Villages that may be cut off
+        Nangi: 0-48 hours, from 2026-12-31 00:00 at the earliest.
 
       """
   })

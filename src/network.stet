@@ -1,6 +1,8 @@
 // The map of towers and villages, and which villages stay connected when some towers are down.
 part proofs/search
 
+import bitset { BitSet }
+
 // Positions in `Network.towers` and `Network.villages`.
 pub type TowerId = Size
 pub type VillageId = Size
@@ -145,6 +147,53 @@ fn route_from(start: TowerId, feeds: [Feed?]) -> List<TowerId> {
   }
 
   route
+}
+
+// Takes the hours in which each tower is dark, and returns those in which each village is cut off.
+// It's the same as calling `cut_off` for each hour, but one search serves them all, which matters
+// when it's repeated for every battery that might be replaced.
+pub fn Network.cut_off_hours(self, dark: [BitSet], hours: Size) -> List<BitSet> {
+  require dark.size == @towers.size
+
+  online = @online_hours(dark, hours)
+  @villages.map(village => {
+    var cut_off = BitSet.new().complement(hours)
+    for tower in village.towers { cut_off.remove_all(online[tower]) }
+    cut_off
+  })
+}
+
+// Spreads the uplinks' hours along the links, until no tower gains any more.
+fn Network.online_hours(self, dark: [BitSet], hours: Size) -> List<BitSet> {
+  require dark.size == @towers.size
+
+  // An hour in which a tower is running moves from `stranded` to `online` once it has a route.
+  var online = List.filled(@towers.size, BitSet.new())
+  var stranded = dark.map(its_hours => its_hours.complement(hours))
+  var pending = BitSet.new()  // the towers that have hours to pass on
+  for id, tower in @towers {
+    if tower.has_uplink {
+      online[id] = replace(edit stranded[id], BitSet.new())
+      pending.add(id)
+    }
+  }
+
+  var last: TowerId = 0
+  while (pending.first_from(last) else pending.first_from(0)) is some(source) {
+    last = source
+    pending.remove(source)
+    for next in @towers[source].links {
+      if stranded[next].has_any(online[source]) {
+        var gained = copy stranded[next]
+        gained.retain_all(online[source])
+        stranded[next].remove_all(gained)
+        online[next].add_all(gained)
+        pending.add(next)
+      }
+    }
+  }
+
+  online
 }
 
 // Bringing towers back never cuts a village off.

@@ -24,3 +24,32 @@ test "a route is the shortest that avoids the towers that are down" {
   expect network.route_to(1, [1]) == some([4, 3, 2])
   expect network.route_to(1, [4]) is none
 }
+
+test "a route has to be whole within one hour" {
+  dark = [BitSet.of([0]), BitSet.of([1, 3]), BitSet.of([2, 3]), BitSet.of([0]), BitSet.of([4])]
+  expect two_ridges().cut_off_hours(dark, 6).map(hours => hours.list()) == [[0, 3], [0, 3, 4]]
+}
+
+type OneOfSeven = Int where 0 <= it <= 6
+
+// Hour n has the towers dark whose bits are set in n, so every set of them is tried.
+test "searching all hours at once agrees with searching each" (
+  uplinks: [OneOfSeven; 2],
+  links: List<(OneOfSeven, OneOfSeven)>,
+  villages: List<List<OneOfSeven>>,
+) {
+  network = network_of(
+    7,
+    uplinks.map(tower => tower),
+    links.map(((a, b)) => (a, b)),
+    villages.map(towers => towers.map(tower => tower)),
+  )
+  var dark = List.filled(7, BitSet.new()), expected = List.filled(villages.size, List<Size>())
+  for hour in 0..128 {
+    down = List<TowerId>.filled_by(7, id => id).filter(id => ((hour >> id) & 1) == 1)
+    for tower in down { dark[tower].add(hour) }
+    for village in network.cut_off(down) { expected[village].push(hour) }
+  }
+
+  expect network.cut_off_hours(dark, 128).map(hours => hours.list()) == expected
+}

@@ -5,12 +5,13 @@ import ./forecast { Forecast, trusted_percent }
 import ./monsoon { dark_hours, hours_in }
 import ./network { Equipment, Network }
 
-// The hours in which a tower would be dark.
+// The hours in which a tower would be dark, or a village cut off.
 pub data Outage { at_best: BitSet, at_worst: BitSet }
 
 pub data Outlook {
   measured: List<Figures?>,  // for each tower
   towers: List<Outage>,
+  villages: List<Outage>,
 }
 
 // `ranked` is in the ranking's order.
@@ -21,7 +22,15 @@ pub fn Outlook.new(network: Network, monsoon: Forecast, ranked: [Figures]) -> Ou
     id => tower_outage(monsoon, network.towers[id].equipment, measured[id]),
   )
 
-  Outlook { measured, towers }
+  hours = hours_in(monsoon)
+  at_best = network.cut_off_hours(towers.map(outage => outage.at_best), hours)
+  at_worst = network.cut_off_hours(towers.map(outage => outage.at_worst), hours)
+  villages = List.filled_by(network.villages.size, id => Outage {
+    at_best: at_best[id],
+    at_worst: at_worst[id],
+  })
+
+  Outlook { measured, towers, villages }
 }
 
 fn tower_outage(monsoon: Forecast, equipment: Equipment, measured: Figures?) -> Outage {

@@ -92,8 +92,14 @@ pub fn render_outlook(campaign: Campaign, monsoon: Forecast) -> Text {
     "{tower_name(campaign, tower)}: {hours}."
   })
 
+  villages = longest_first(outlook.villages).map(village => {
+    "{village_name(campaign, village)}: {outage_hours(monsoon, outlook.villages[village])}."
+  })
+
   "\nMonsoon outlook, {monsoon.first_day} to {monsoon.date(monsoon.end() - 1)}\n"
+    + (if villages.is_empty() { "  No village would be cut off.\n" } else { "" })
     + section("Towers that may go dark", towers)
+    + section("Villages that may be cut off", villages)
 }
 
 // Returns the positions of the outages that have any hours at worst. Ties keep their order.
