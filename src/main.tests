@@ -145,7 +145,7 @@ test "the outlook comes last, and changes no trial and nothing above it" {
         Mohare: 0-9 hours, from 2027-01-01 15:00 at the earliest.
 
       Villages that may be cut off
-        Nangi: 0-9 hours, from 2027-01-01 15:00 at the earliest.
+        Nangi: 0-9 hours, from 2027-01-01 15:00 at the earliest. At most 9 after replacement.
 
       """
     expect run_command("map forecast --monsoon monsoon")
@@ -190,7 +190,10 @@ test "the outlook follows Ctrl-C too, with the towers that weren't reached as no
         Mohare: not measured.
 
       Villages that may be cut off
-        Nangi: 0-48 hours, from 2026-12-31 00:00 at the earliest.
+        Nangi: 0-48 hours, from 2026-12-31 00:00 at the earliest. At most 1 after replacement.
+
+      Batteries to replace
+        Mohare: not measured, so test it first. Needed by Nangi.
 
       """
   })

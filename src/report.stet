@@ -6,6 +6,7 @@ import ./figures { Figures }
 import ./forecast { Forecast, hour }
 import ./network { TowerId, VillageId }
 import ./outlook { Outage, Outlook }
+import ./replacement { Replacement }
 import ./trial { Ending, Trial }
 
 data Ranked { trial: Trial, estimate: Estimate, figures: Figures }
@@ -94,12 +95,25 @@ pub fn render_outlook(campaign: Campaign, monsoon: Forecast) -> Text {
 
   villages = longest_first(outlook.villages).map(village => {
     "{village_name(campaign, village)}: {outage_hours(monsoon, outlook.villages[village])}."
+      + " At most {outlook.plan.cut_off[village].count()} after replacement."
+  })
+
+  batteries = outlook.plan.replacements.map((Replacement { tower, needed_by }) => {
+    state = if outlook.measured[tower] is some(figures) {
+      "{figures.percent_of_rating}% of its rating"
+    } else {
+      "not measured, so test it first"
+    }
+
+    names = needed_by.map(village => village_name(campaign, village))
+    "{tower_name(campaign, tower)}: {state}. Needed by {names.join(", ")}."
   })
 
   "\nMonsoon outlook, {monsoon.first_day} to {monsoon.date(monsoon.end() - 1)}\n"
     + (if villages.is_empty() { "  No village would be cut off.\n" } else { "" })
     + section("Towers that may go dark", towers)
     + section("Villages that may be cut off", villages)
+    + section("Batteries to replace", batteries)
 }
 
 // Returns the positions of the outages that have any hours at worst. Ties keep their order.
