@@ -355,6 +355,7 @@ test "a short trial runs its hour, and a battery that's too weak to pause is ski
 const example_map: [u8] = embed "../examples/map.json"
 const example_forecast: [u8] = embed "../examples/forecast.json"
 const example_conditions: [u8] = embed "../examples/conditions.json"
+const example_monsoon: [u8] = embed "../examples/monsoon.json"
 
 test "the example in README.md" {
   report = """
@@ -382,11 +383,293 @@ test "the example in README.md" {
       Ramche: Ended early, with 1h30m measured: the sunshine in the forecast couldn't have made up for any more.
 
     """
+  outlook = """
+
+    Monsoon outlook, 2027-07-01 to 2027-07-07
+
+    Towers that may go dark
+      Ramche: 24-61 hours, from 2027-07-03 23:00 at the earliest.
+      Panchase: 13-26 hours, from 2027-07-03 02:00 at the earliest.
+      Khopra: 2-19 hours, from 2027-07-03 22:00 at the earliest.
+      Tadapani: 3-16 hours, from 2027-07-04 01:00 at the earliest.
+      Chhomrong: 0-14 hours, from 2027-07-04 03:00 at the earliest.
+      Dhampus: 0-11 hours, from 2027-07-04 06:00 at the earliest.
+      Beni: 0-5 hours, from 2027-07-05 02:00 at the earliest.
+      Poon Hill: 0-5 hours, from 2027-07-05 02:00 at the earliest.
+
+    Villages that may be cut off
+      Paudwar: 2-19 hours, from 2027-07-03 22:00 at the earliest. At most 0 after replacement.
+      Sinuwa: 0-14 hours, from 2027-07-04 03:00 at the earliest. At most 14 after replacement.
+      Ghandruk: 0-11 hours, from 2027-07-04 06:00 at the earliest. At most 0 after replacement.
+      Nangi: 0-5 hours, from 2027-07-05 02:00 at the earliest. At most 0 after replacement.
+      Ghorepani: 0-5 hours, from 2027-07-05 02:00 at the earliest. At most 0 after replacement.
+
+    Batteries to replace
+      Panchase: 38% of its rating. Needed by Nangi, Paudwar.
+      Khopra: 54% of its rating. Needed by Paudwar.
+      Tadapani: 65% of its rating. Needed by Ghorepani.
+      Dhampus: 71% of its rating. Needed by Ghandruk, Ghorepani.
+
+    """
   with_tool(() => {
     write_file("map", example_map)
     write_file("forecast", example_forecast)
     write_file("conditions", example_conditions)
     expect run_command("map forecast --conditions conditions --quiet")
       == CommandResult { stdout: report }
+
+    write_file("monsoon", example_monsoon)
+    expect run_command("map forecast --conditions conditions --monsoon monsoon --quiet")
+      == CommandResult { stdout: report + outlook }
+  })
+}
+
+// The cases from here on are the owner's, for the monsoon outlook.
+
+fn run_with_monsoon(map: Str, conditions: Str, monsoon: Str) -> CommandResult {
+  write_file("map", map)
+  write_file("forecast", `{"first_day": "2027-05-10", "sun_percent": [90, 90, 90, 90, 90, 90]}`)
+  write_file("conditions", conditions)
+  write_file("monsoon.json", monsoon)
+  run_command("map forecast --conditions conditions --monsoon monsoon.json")
+}
+
+fn expect_outlook(map: Str, conditions: Str, monsoon: Str, report: Str) {
+  with_tool(() => {
+    run = run_with_monsoon(map, conditions, monsoon)
+    expect run.exit_code == 0 and run.stdout == report
+  })
+}
+
+test "one new battery is enough for a village with two towers" {
+  conditions = `{"health_percent": {"Mohare": 70, "Ramche": 45}}`
+  monsoon = `{"first_day": "2027-07-01", "sun_percent": [100, 0, 100]}`
+  report = """
+    Battery endurance, weakest first
+    #  Tower   Hours      Range  Of rating  Trial  Started                   Measured
+    1  Ramche   21.8  21.4-22.2        45%  full   2027-05-11 10:10  4h40m to 25.00 V
+    2  Mohare   33.7  33.0-34.4        70%  full   2027-05-10 08:55  6h30m to 25.06 V
+
+    Shortened
+      Mohare: Ended early, with 6h30m measured: the battery needed the rest of its charge to last until the sun returned.
+      Ramche: Ended early, with 4h40m measured: the battery needed the rest of its charge to last until the sun returned.
+
+    Monsoon outlook, 2027-07-01 to 2027-07-03
+
+    Towers that may go dark
+      Ramche: 15-16 hours, from 2027-07-02 15:00 at the earliest.
+      Mohare: 3-5 hours, from 2027-07-03 02:00 at the earliest.
+
+    Villages that may be cut off
+      Nangi: 3-5 hours, from 2027-07-03 02:00 at the earliest. At most 0 after replacement.
+
+    Batteries to replace
+      Ramche: 45% of its rating. Needed by Nangi.
+
+    """
+  expect_outlook(two_towers(2400), conditions, monsoon, report)
+}
+
+test "a bright monsoon, dated before the trials, cuts nobody off" {
+  conditions = `{"health_percent": {"Mohare": 70, "Ramche": 45}}`
+  monsoon = `{"first_day": "2026-12-31", "sun_percent": [90]}`
+  report = """
+    Battery endurance, weakest first
+    #  Tower   Hours      Range  Of rating  Trial  Started                   Measured
+    1  Ramche   21.8  21.4-22.2        45%  full   2027-05-11 10:10  4h40m to 25.00 V
+    2  Mohare   33.7  33.0-34.4        70%  full   2027-05-10 08:55  6h30m to 25.06 V
+
+    Shortened
+      Mohare: Ended early, with 6h30m measured: the battery needed the rest of its charge to last until the sun returned.
+      Ramche: Ended early, with 4h40m measured: the battery needed the rest of its charge to last until the sun returned.
+
+    Monsoon outlook, 2026-12-31 to 2026-12-31
+      No village would be cut off.
+
+    """
+  expect_outlook(two_towers(2400), conditions, monsoon, report)
+}
+
+test "a village can still be cut off after replacement" {
+  conditions = `{"health_percent": {"Mohare": 79, "Ramche": 70}}`
+  monsoon = `{"first_day": "2027-07-01", "sun_percent": [50, 0, 15, 80]}`
+  report = """
+    Battery endurance, weakest first
+    #  Tower   Hours      Range  Of rating  Trial  Started                   Measured
+    1  Ramche   33.6  32.8-34.5        70%  full   2027-05-11 10:40  5h10m to 25.17 V
+    2  Mohare   37.9  37.1-38.6        79%  full   2027-05-10 08:55  7h10m to 25.07 V
+
+    Shortened
+      Mohare: Ended early, with 7h10m measured: the battery needed the rest of its charge to last until the sun returned.
+      Ramche: Ended early, with 5h10m measured: the battery needed the rest of its charge to last until the sun returned.
+
+    Monsoon outlook, 2027-07-01 to 2027-07-04
+
+    Towers that may go dark
+      Ramche: 19-23 hours, from 2027-07-03 02:00 at the earliest.
+      Mohare: 12-19 hours, from 2027-07-03 06:00 at the earliest.
+
+    Villages that may be cut off
+      Nangi: 12-19 hours, from 2027-07-03 06:00 at the earliest. At most 5 after replacement.
+
+    Batteries to replace
+      Ramche: 70% of its rating. Needed by Nangi.
+
+    """
+  expect_outlook(two_towers(2400), conditions, monsoon, report)
+}
+
+test "a relay's battery is needed by every village behind it" {
+  map = """
+    \{
+      "towers": [
+        \{"name": "Beni", "uplink": true, "battery_wh": 2400, "load_watts": 50, "panel_watts": 500},
+        \{"name": "Mohare", "battery_wh": 2400, "load_watts": 50, "panel_watts": 500},
+        \{"name": "Khopra", "battery_wh": 2400, "load_watts": 50, "panel_watts": 500},
+        \{"name": "Ramche", "battery_wh": 2400, "load_watts": 50, "panel_watts": 500}
+      ],
+      "links": [["Beni", "Mohare"], ["Mohare", "Khopra"], ["Beni", "Ramche"]],
+      "villages": [
+        \{"name": "Nangi", "towers": ["Mohare", "Ramche"]},
+        \{"name": "Paudwar", "towers": ["Khopra"]}
+      ]
+    }
+    """
+  conditions = `{"health_percent": {"Beni": 100, "Mohare": 60, "Khopra": 50, "Ramche": 30}}`
+  monsoon = `{"first_day": "2027-07-01", "sun_percent": [60, 0, 70, 70]}`
+  report = """
+    Battery endurance, weakest first
+    #  Tower   Hours      Range  Of rating  Trial  Started                   Measured
+    1  Ramche   14.3  14.0-14.6        30%  full   2027-05-10 12:25  2h55m to 25.03 V
+    2  Khopra   23.3  21.5-25.5        49%  short  2027-05-10 11:15  1h00m to 25.48 V
+    3  Mohare   28.0  25.4-31.2        58%  short  2027-05-10 10:05  1h00m to 25.50 V
+    4  Beni     46.7  40.0-56.0        97%  short  2027-05-10 08:55  1h00m to 25.54 V
+
+    Shortened
+      Beni: Short trial only, as there's no other route to Nangi, Paudwar.
+      Mohare: Short trial only, as there's no other route to Paudwar.
+      Khopra: Short trial only, as there's no other route to Paudwar.
+      Ramche: Ended early, with 2h55m measured: the battery needed the rest of its charge to last until the sun returned.
+
+    Monsoon outlook, 2027-07-01 to 2027-07-04
+
+    Towers that may go dark
+      Ramche: 23-24 hours, from 2027-07-02 07:00 at the earliest.
+      Khopra: 12-17 hours, from 2027-07-02 14:00 at the earliest.
+      Mohare: 7-13 hours, from 2027-07-02 18:00 at the earliest.
+
+    Villages that may be cut off
+      Paudwar: 12-17 hours, from 2027-07-02 14:00 at the earliest. At most 0 after replacement.
+      Nangi: 7-13 hours, from 2027-07-02 18:00 at the earliest. At most 0 after replacement.
+
+    Batteries to replace
+      Khopra: 49% of its rating. Needed by Paudwar.
+      Mohare: 58% of its rating. Needed by Nangi, Paudwar.
+
+    """
+  expect_outlook(map, conditions, monsoon, report)
+}
+
+test "of the towers that weren't measured, only one that's needed is listed" {
+  map = """
+    \{
+      "towers": [
+        \{"name": "Beni", "uplink": true, "battery_wh": 2400, "load_watts": 50, "panel_watts": 500},
+        \{"name": "Khopra", "battery_wh": 2400, "load_watts": 50, "panel_watts": 70},
+        \{"name": "Ramche", "battery_wh": 2400, "load_watts": 50, "panel_watts": 70}
+      ],
+      "links": [["Beni", "Khopra"], ["Beni", "Ramche"]],
+      "villages": [
+        \{"name": "Nangi", "towers": ["Ramche", "Beni"]},
+        \{"name": "Paudwar", "towers": ["Khopra"]}
+      ]
+    }
+    """
+  conditions = `{"health_percent": {"Beni": 95}}`
+  monsoon = `{"first_day": "2027-07-01", "sun_percent": [80, 70, 80]}`
+  report = """
+    Battery endurance, weakest first
+    #  Tower  Hours      Range  Of rating  Trial  Started                   Measured
+    1  Beni    46.7  40.0-56.0        97%  short  2027-05-10 08:55  1h00m to 25.54 V
+
+    Shortened
+      Beni: Short trial only, as there's no other route to Nangi, Paudwar.
+
+    Skipped
+      Khopra: The forecast never had enough sun for its panel to make up for a trial that day.
+      Ramche: The forecast never had enough sun for its panel to make up for a trial that day.
+
+    Monsoon outlook, 2027-07-01 to 2027-07-03
+
+    Towers that may go dark
+      Khopra: not measured.
+      Ramche: not measured.
+
+    Villages that may be cut off
+      Paudwar: 0-72 hours, from 2027-07-01 00:00 at the earliest. At most 5 after replacement.
+
+    Batteries to replace
+      Khopra: not measured, so test it first. Needed by Paudwar.
+
+    """
+  expect_outlook(map, conditions, monsoon, report)
+}
+
+test "a battery that's printed as 80% of its rating isn't worn" {
+  map = """
+    \{
+      "towers": [
+        \{"name": "Mohare", "uplink": true, "battery_wh": 2400, "load_watts": 50, "panel_watts": 500},
+        \{"name": "Ramche", "uplink": true, "battery_wh": 2400, "load_watts": 50, "panel_watts": 500},
+        \{"name": "Dhampus", "uplink": true, "battery_wh": 2400, "load_watts": 50, "panel_watts": 500},
+        \{"name": "Tadapani", "uplink": true, "battery_wh": 2400, "load_watts": 50, "panel_watts": 500}
+      ],
+      "links": [],
+      "villages": [
+        \{"name": "Nangi", "towers": ["Mohare", "Ramche"]},
+        \{"name": "Ghandruk", "towers": ["Dhampus", "Tadapani"]}
+      ]
+    }
+    """
+  conditions = `{"health_percent": {"Mohare": 80, "Ramche": 81, "Dhampus": 79, "Tadapani": 80}}`
+  monsoon = `{"first_day": "2027-07-30", "sun_percent": [60, 0, 0, 60]}`
+  report = """
+    Battery endurance, weakest first
+    #  Tower     Hours      Range  Of rating  Trial  Started                   Measured
+    1  Dhampus    37.9  37.1-38.6        79%  full   2027-05-10 08:55  7h10m to 25.07 V
+    2  Mohare     38.3  37.5-39.1        80%  full   2027-05-10 08:55  7h15m to 25.07 V
+    3  Tadapani   38.4  37.5-39.3        80%  full   2027-05-11 10:40  6h10m to 25.15 V
+    4  Ramche     38.6  37.7-39.5        80%  full   2027-05-11 10:40  6h20m to 25.14 V
+
+    Shortened
+      Mohare: Ended early, with 7h15m measured: the battery needed the rest of its charge to last until the sun returned.
+      Ramche: Ended early, with 6h20m measured: the battery needed the rest of its charge to last until the sun returned.
+      Dhampus: Ended early, with 7h10m measured: the battery needed the rest of its charge to last until the sun returned.
+      Tadapani: Ended early, with 6h10m measured: the battery needed the rest of its charge to last until the sun returned.
+
+    Monsoon outlook, 2027-07-30 to 2027-08-02
+
+    Towers that may go dark
+      Mohare: 23-25 hours, from 2027-08-01 06:00 at the earliest.
+      Dhampus: 23-25 hours, from 2027-08-01 06:00 at the earliest.
+      Tadapani: 23-25 hours, from 2027-08-01 06:00 at the earliest.
+      Ramche: 22-24 hours, from 2027-08-01 07:00 at the earliest.
+
+    Villages that may be cut off
+      Ghandruk: 23-25 hours, from 2027-08-01 06:00 at the earliest. At most 14 after replacement.
+      Nangi: 22-24 hours, from 2027-08-01 07:00 at the earliest. At most 24 after replacement.
+
+    Batteries to replace
+      Dhampus: 79% of its rating. Needed by Ghandruk.
+
+    """
+  expect_outlook(map, conditions, monsoon, report)
+}
+
+test "a monsoon with more than a clear day's sunshine is refused" {
+  with_tool(() => {
+    monsoon = `{"first_day": "2027-07-01", "sun_percent": [40, 101]}`
+    expect run_with_monsoon(two_towers(2400), `{"health_percent": {}}`, monsoon)
+      == refused(`"monsoon.json": "sun_percent[1]": must be 0 to 100`)
   })
 }
