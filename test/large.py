@@ -4,10 +4,13 @@ import json
 import os
 import random
 import re
+import signal
 import subprocess
+import time
 
 TOWERS = 500
 DAYS = 30
+MONSOON_DAYS = 120
 
 rng = random.Random(1)
 names = [f"T{n}" for n in range(TOWERS)]
@@ -40,24 +43,28 @@ files = {
             for _ in range(200)
         ],
     },
+    "monsoon": {"first_day": "2027-06-01", "sun_percent": [rng.randint(10, 90) for _ in range(MONSOON_DAYS)]},
+    "long_monsoon": {"first_day": "2027-06-01", "sun_percent": [70, 20, 10, 50] * 600},
 }
 for name, contents in files.items():
     with open(name, "w") as file:
         json.dump(contents, file)
 
-run = subprocess.run(
-    [os.environ["PROGRAM"], "map", "forecast", "--conditions", "conditions"],
-    capture_output=True, text=True, check=True,
-)
+command = [os.environ["PROGRAM"], "map", "forecast", "--conditions", "conditions"]
+run = subprocess.run(command, capture_output=True, text=True, check=True)
 
 
-def survives(down):
+def connected(down):
     online = uplinks - down
     edge = online
     while edge:
         edge = set().union(*(neighbors[tower] for tower in edge)) - down - online
         online = online | edge
-    return all(online.intersection(towers) for towers in villages)
+    return [not online.isdisjoint(towers) for towers in villages]
+
+
+def survives(down):
+    return all(connected(down))
 
 
 out, most_out = set(), 0
@@ -83,3 +90,59 @@ for tower, likely, low, high, of_rating in rows:
 
 explained = re.findall(r"^  (T\d+): ", run.stdout, re.M)
 assert {row[0] for row in rows} | set(explained) == set(names)
+
+started = time.monotonic()
+ahead = subprocess.run(command + ["--monsoon", "monsoon"], capture_output=True, text=True, check=True)
+assert time.monotonic() - started < 30
+assert ahead.stderr == run.stderr
+assert ahead.stdout.startswith(run.stdout + "\nMonsoon outlook, 2027-06-01 to 2027-09-28\n")
+
+CLEAR_DAY = [0] * 6 + [10, 35, 60, 80, 95, 100, 100, 95, 80, 60, 35, 10] + [0] * 6
+sunshine = [clear * sun for sun in files["monsoon"]["sun_percent"] for clear in CLEAR_DAY]
+
+
+def dark_hours(tower, capacity, share):
+    panel, load = equipment[tower]["panel_watts"], equipment[tower]["load_watts"]
+    charge, dark = capacity, []
+    for sun in sunshine:
+        charge = min(max(charge + panel * sun // 10 * share // 100 - load * 1000, 0), capacity)
+        dark.append(charge == 0)
+    return dark
+
+
+def cut_off_counts(dark):
+    hours = [connected({name for name in names if dark[name][hour]}) for hour in range(len(sunshine))]
+    return [village.count(False) for village in zip(*hours)]
+
+
+best = {name: [False] * len(sunshine) for name in names}
+worst = {name: [True] * len(sunshine) for name in names}
+for tower, _, low, high, _ in rows:
+    tenth = equipment[tower]["load_watts"] * 100
+    best[tower] = dark_hours(tower, int(high.replace(".", "")) * tenth, 100)
+    worst[tower] = dark_hours(tower, int(low.replace(".", "")) * tenth, 80)
+
+
+def after_replacing(towers):
+    return cut_off_counts(worst | {t: dark_hours(t, equipment[t]["battery_wh"] * 1000, 80) for t in towers})
+
+
+# The printed counts are right, and the listed batteries do as well as all the worn and unmeasured.
+to_replace = re.findall(r"^  (T\d+): .* Needed by V", ahead.stdout, re.M)
+candidates = set(names) - {row[0] for row in rows if int(row[4]) >= 80}
+assert set() < set(to_replace) < candidates
+after = after_replacing(to_replace)
+assert after == after_replacing(candidates)
+
+counts = enumerate(zip(cut_off_counts(best), cut_off_counts(worst), after))
+expected = sorted(((n, *hours) for n, hours in counts if hours[1]), key=lambda line: -line[2])
+printed = re.findall(r"^  V(\d+): (\d+)-(\d+) hours, .* At most (\d+) after", ahead.stdout, re.M)
+assert [tuple(map(int, line)) for line in printed] == expected
+
+# A signal that comes once the trials are over doesn't lose the outlook.
+late = subprocess.Popen(command + ["--monsoon", "long_monsoon", "--quiet"], stdout=subprocess.PIPE, text=True)
+assert late.stdout.read(len(run.stdout)) == run.stdout
+time.sleep(0.2)
+late.terminate()
+assert "\nBatteries to replace\n" in late.stdout.read()
+assert late.wait() == -signal.SIGTERM
