@@ -1,5 +1,5 @@
 // The map of towers and villages, and which villages stay connected when some towers are down.
-part proofs/search
+part proofs/search, proofs/hours
 
 import bitset { BitSet }
 
@@ -56,6 +56,18 @@ pub spec fn Network.is_connected(self, village: Village, down: [TowerId]) -> Boo
 // Every village stays connected while these towers are down.
 pub spec fn Network.survives(self, down: [TowerId]) -> Bool {
   every village in @villages { @is_connected(village, down) }
+}
+
+// Takes some hours for each tower, such as its dark ones, and lists the towers that have this hour.
+pub spec fn towers_with(hours: [BitSet], hour: Int) -> [TowerId] {
+  claim every tower: TowerId {
+    result.has(tower) == (tower < hours.size and hours[tower].has(hour))
+  }
+
+  if hours.size == 0 { return [] }
+  earlier = towers_with(hours[..hours.size - 1], hour)
+  last = TowerId.of(hours.size - 1) else return earlier
+  if hours[last].has(hour) { earlier + [last] } else { earlier }
 }
 
 // Where a tower gets its connection from.
@@ -154,6 +166,13 @@ fn route_from(start: TowerId, feeds: [Feed?]) -> List<TowerId> {
 // when it's repeated for every battery that might be replaced.
 pub fn Network.cut_off_hours(self, dark: [BitSet], hours: Size) -> List<BitSet> {
   require dark.size == @towers.size
+  claim result.size == @villages.size
+  claim every at, village in @villages {
+    every hour: Int {
+      result[at].has(hour)
+        == (0 <= hour < hours and not @is_connected(village, towers_with(dark, hour)))
+    }
+  }
 
   online = @online_hours(dark, hours)
   @villages.map(village => {
@@ -166,13 +185,27 @@ pub fn Network.cut_off_hours(self, dark: [BitSet], hours: Size) -> List<BitSet> 
 // Spreads the uplinks' hours along the links, until no tower gains any more.
 fn Network.online_hours(self, dark: [BitSet], hours: Size) -> List<BitSet> {
   require dark.size == @towers.size
+  claim result.size == @towers.size
+  claim every hour in 0..hours {
+    every tower in 0..@towers.size {
+      result[tower].has(hour) == @is_online(tower, towers_with(dark, hour))
+    }
+  }
 
   // An hour in which a tower is running moves from `stranded` to `online` once it has a route.
   var online = List.filled(@towers.size, BitSet.new())
   var stranded = dark.map(its_hours => its_hours.complement(hours))
   var pending = BitSet.new()  // the towers that have hours to pass on
   for id, tower in @towers {
+    invariant @sorts_hours(online, stranded, dark, hours) and @has_started(id, stranded, hours)
+    invariant every other in 0..@towers.size {
+      every hour in 0..hours {
+        if online[other].has(hour) { other < id and pending.has(other) }
+      }
+    }
+
     if tower.has_uplink {
+      proof uplink_is_online(self, id, dark, hours)
       online[id] = replace(edit stranded[id], BitSet.new())
       pending.add(id)
     }
@@ -180,10 +213,25 @@ fn Network.online_hours(self, dark: [BitSet], hours: Size) -> List<BitSet> {
 
   var last: TowerId = 0
   while (pending.first_from(last) else pending.first_from(0)) is some(source) {
+    invariant @sorts_hours(online, stranded, dark, hours)
+      and @has_started(@towers.size, stranded, hours)
+    invariant every id, tower in @towers {
+      pending.has(id) or has_passed_on(online[id], tower.links, stranded, hours)
+    }
+
     last = source
     pending.remove(source)
-    for next in @towers[source].links {
+    for at, next in @towers[source].links {
+      invariant @sorts_hours(online, stranded, dark, hours)
+        and @has_started(@towers.size, stranded, hours)
+      invariant every id, tower in @towers {
+        id == source or pending.has(id) or has_passed_on(online[id], tower.links, stranded, hours)
+      }
+
+      invariant has_passed_on(online[source], @towers[source].links[..at], stranded, hours)
+
       if stranded[next].has_any(online[source]) {
+        proof link_extends_hours(self, source, next, dark, hours)
         var gained = copy stranded[next]
         gained.retain_all(online[source])
         stranded[next].remove_all(gained)
@@ -191,6 +239,14 @@ fn Network.online_hours(self, dark: [BitSet], hours: Size) -> List<BitSet> {
         pending.add(next)
       }
     }
+  }
+
+  prove every hour in 0..hours {
+    every tower in 0..@towers.size {
+      online[tower].has(hour) == @is_online(tower, towers_with(dark, hour))
+    }
+  } by {
+    spread_misses_nothing(self, online, stranded, dark, hours, hour)
   }
 
   online
