@@ -48,6 +48,12 @@ pub fn Forecast.panel_milliwatts(self, equipment: Equipment, at: Minute) -> Int 
   equipment.panel_watts * clear_day[at % day / hour] * @sun_percent[at / day] / 10
 }
 
+// A panel's output in milliwatts, this many hours after the first midnight.
+pub spec fn Forecast.output_in(self, equipment: Equipment, hours: Int) -> Int {
+  if hours < 0 { return 0 }
+  equipment.panel_watts * clear_day[hours % 24] * (@sun_percent.get(hours / 24) else 0) / 10
+}
+
 // Whatever the weather, every tower has been running on its battery for the hour before `at`.
 pub fn ends_dark_hour(at: Minute) -> Bool {
   at >= hour and clear_day[(at - hour) % day / hour] == 0 and clear_day[(at - 1) % day / hour] == 0

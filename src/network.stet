@@ -257,3 +257,16 @@ pub proof fn fewer_down_is_safe(network: Network, down: [TowerId], fewer: [Tower
   require every tower in fewer { down.has(tower) }
   claim if network.survives(down) { network.survives(fewer) }
 }
+
+// The same goes for each village by itself.
+pub proof fn fewer_down_keeps(
+  network: Network,
+  village: Village,
+  down: [TowerId],
+  fewer: [TowerId],
+) {
+  claim if network.is_connected(village, down)
+      and every tower in fewer { tower >= network.towers.size or down.has(tower) } {
+    network.is_connected(village, fewer)
+  }
+}

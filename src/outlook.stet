@@ -2,8 +2,8 @@
 import bitset { BitSet }
 import ./figures { Figures }
 import ./forecast { Forecast, trusted_percent }
-import ./monsoon { dark_hours, hours_in }
-import ./network { Equipment, Network, TowerId }
+import ./monsoon { RealBattery, dark_hours, hours_in }
+import ./network { Equipment, Network, TowerId, Village, fewer_down_keeps, towers_with }
 import ./replacement { Plan, Prospects }
 
 const worn_below_percent = 80
@@ -18,8 +18,83 @@ pub data Outlook {
   plan: Plan,
 }
 
+// The hour is among those at worst if it's really lost, and isn't among those at best otherwise.
+spec fn Outage.allows(self, hour: Int, is_lost: Bool) -> Bool {
+  if is_lost { @at_worst.has(hour) } else { not @at_best.has(hour) }
+}
+
+// The battery gets 80% to 100% of the sunshine, and if it was measured, lies in its printed range.
+spec fn could_be(
+  real: RealBattery,
+  monsoon: Forecast,
+  equipment: Equipment,
+  measured: Figures?,
+) -> Bool {
+  load = equipment.load_watts * 1000
+  real.gets_at_least(monsoon, equipment, 80)
+    and real.gets_at_most(monsoon, equipment, 100)
+    and if measured is some(figures) {
+      figures.low * load <= real.capacity * 10 <= figures.high * load
+    }
+}
+
+spec fn Outage.covers_tower(
+  self,
+  monsoon: Forecast,
+  equipment: Equipment,
+  measured: Figures?,
+) -> Bool {
+  every real: RealBattery {
+    if could_be(real, monsoon, equipment, measured) {
+      every hour in 0..monsoon.sun_percent.size * 24 {
+        @allows(hour, real.is_dark(equipment, hour))
+      }
+    }
+  }
+}
+
+// The towers that are really dark in some hour.
+spec data Dark { towers: List<TowerId> }
+
+// Whichever of the towers' outages really come, the village's outage allows for what follows.
+spec fn Outage.covers_village(
+  self,
+  network: Network,
+  village: Village,
+  towers: [Outage],
+  hours: Int,
+) -> Bool {
+  every dark: Dark {
+    every hour in 0..hours {
+      if every id, outage in towers { outage.allows(hour, dark.towers.has(id)) } {
+        @allows(hour, not network.is_connected(village, dark.towers))
+      }
+    }
+  }
+}
+
 // `ranked` is in the ranking's order.
 pub fn Outlook.new(network: Network, monsoon: Forecast, ranked: [Figures]) -> Outlook {
+  claim result.towers.size == network.towers.size and result.villages.size == network.villages.size
+
+  // Rule 8.
+  claim every id, tower in network.towers {
+    result.towers[id].covers_tower(
+      monsoon,
+      tower.equipment,
+      ranked.first_where(row => row.tower == id),
+    )
+  }
+
+  claim every id, village in network.villages {
+    result.villages[id].covers_village(
+      network,
+      village,
+      result.towers,
+      monsoon.sun_percent.size * 24,
+    )
+  }
+
   measured = List.filled_by(network.towers.size, id => ranked.first_where(row => row.tower == id))
   towers = List.filled_by(
     network.towers.size,
@@ -27,13 +102,7 @@ pub fn Outlook.new(network: Network, monsoon: Forecast, ranked: [Figures]) -> Ou
   )
 
   hours = hours_in(monsoon)
-  at_best = network.cut_off_hours(towers.map(outage => outage.at_best), hours)
-  at_worst = network.cut_off_hours(towers.map(outage => outage.at_worst), hours)
-  villages = List.filled_by(network.villages.size, id => Outage {
-    at_best: at_best[id],
-    at_worst: at_worst[id],
-  })
-
+  villages = village_outages(network, towers, hours)
   candidates = worn_or_unmeasured(ranked, measured)
   as_is = towers.map(outage => outage.at_worst)
   replaced = List.filled_by(network.towers.size, id => {
@@ -63,6 +132,8 @@ fn dark_when_new(monsoon: Forecast, equipment: Equipment) -> BitSet {
 }
 
 fn tower_outage(monsoon: Forecast, equipment: Equipment, measured: Figures?) -> Outage {
+  claim result.covers_tower(monsoon, equipment, measured)
+
   figures = measured else return Outage {
     at_best: BitSet.new(),
     at_worst: BitSet.new().complement(hours_in(monsoon)),
@@ -73,4 +144,38 @@ fn tower_outage(monsoon: Forecast, equipment: Equipment, measured: Figures?) -> 
     at_best: dark_hours(monsoon, equipment, figures.high * tenth, 100),
     at_worst: dark_hours(monsoon, equipment, figures.low * tenth, trusted_percent),
   }
+}
+
+fn village_outages(network: Network, towers: [Outage], hours: Size) -> List<Outage> {
+  require towers.size == network.towers.size
+  claim result.size == network.villages.size
+  claim every id, village in network.villages {
+    result[id].covers_village(network, village, towers, hours)
+  }
+
+  fewest = towers.map(outage => outage.at_best)
+  most = towers.map(outage => outage.at_worst)
+  at_best = network.cut_off_hours(fewest, hours)
+  at_worst = network.cut_off_hours(most, hours)
+  prove every at, village in network.villages {
+    every dark: Dark {
+      every hour in 0..hours {
+        if every id, outage in towers { outage.allows(hour, dark.towers.has(id)) } {
+          if network.is_connected(village, dark.towers) {
+            not at_best[at].has(hour)
+          } else {
+            at_worst[at].has(hour)
+          }
+        }
+      }
+    }
+  } by {
+    fewer_down_keeps(network, village, towers_with(most, hour), dark.towers)
+    fewer_down_keeps(network, village, dark.towers, towers_with(fewest, hour))
+  }
+
+  List.filled_by(network.villages.size, id => Outage {
+    at_best: at_best[id],
+    at_worst: at_worst[id],
+  })
 }

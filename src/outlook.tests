@@ -134,7 +134,7 @@ test "the outlook agrees with a slow model" (scene: Scene) {
   }
 }
 
-fn Outage.allows(self, hour: Int, is_out: Bool) -> Bool {
+fn Outage.fits(self, hour: Int, is_out: Bool) -> Bool {
   if is_out { @at_worst.has(hour) } else { not @at_best.has(hour) }
 }
 
@@ -156,7 +156,7 @@ test "with 80% to 100% of the sunshine, the simulated outages lie between best a
     mountain.advance_to((hour + 1) * 60)
     dark = all_towers().filter(id => mountain.read_meter(id) is none)
     cut_off = network.cut_off(dark)
-    for id, outage in outlook.towers { expect outage.allows(hour, dark.has(id)) }
-    for id, outage in outlook.villages { expect outage.allows(hour, cut_off.has(id)) }
+    for id, outage in outlook.towers { expect outage.fits(hour, dark.has(id)) }
+    for id, outage in outlook.villages { expect outage.fits(hour, cut_off.has(id)) }
   }
 }
