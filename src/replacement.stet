@@ -68,6 +68,7 @@ pub fn Prospects.plan(self, candidates: [TowerId]) -> Plan {
   cut_off = @cut_off_with(candidates)
   var chosen = copy candidates
   for at, tower in reverse candidates {
+    // No village loses an hour, and a tower that was kept at its turn is still needed.
     invariant @gives(chosen, cut_off) and every kept in chosen { candidates.has(kept) }
     invariant every kept in chosen {
       candidates[..at].has(kept)
