@@ -62,4 +62,5 @@ None.
   its first, and then the worn ones, from the longest lasting to the weakest.
 - The outlook lists towers and villages by their hours at worst, most first. Ties keep the map's
   order, and a tower that isn't measured counts as dark for the whole monsoon.
-- A Ctrl-C that comes after the trials, while the outlook is being worked out, lets it finish.
+- A Ctrl-C that comes after the trials, while the outlook is being worked out, gives it 10 s to
+  finish. The rest of the report has been printed by then.

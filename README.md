@@ -2,7 +2,8 @@
 
 Finds out how long each relay tower can run on its battery. It pauses charging at simulated towers,
 follows the falling voltage, and ranks the batteries. Several towers are tested at once only when
-every village would survive their failure.
+every village would survive their failure. Given the monsoon's sunshine, it also says which villages
+may be cut off, and which batteries to replace.
 
     stet build
     tmp/main examples/map.json examples/forecast.json --conditions examples/conditions.json
@@ -23,7 +24,7 @@ tells every paused tower to charge again, and prints the report so far. The exit
 report, 2 for bad input, and 3 if the report couldn't be written.
 
 ## The files
-All three are JSON, and examples/ has one of each.
+All four are JSON, and examples/ has one of each.
 - **The map** has the `towers`, the `links` between them, and the towers that serve each of the
   `villages`. A tower with `"uplink": true` reaches the internet by itself. `battery_wh` is the
   battery's rating, and `panel_watts` is the panel's output at noon on a clear day.
@@ -31,6 +32,7 @@ All three are JSON, and examples/ has one of each.
   fit into these days.
 - **The conditions** are optional, and only the simulator sees them: each battery's real
   `health_percent`, radio `silences`, and the `sun_percent` that really comes.
+- **The monsoon** is optional too. It has the forecast's form, with any dates.
 
 ## How a trial goes
 Every five minutes, all the towers are called at once. A trial starts when the battery is full
@@ -50,6 +52,42 @@ A full trial has a floor of 24.20 V. A tower with no alternative route gets the 
 at most an hour, has a floor of 24.80 V, and runs alone. Either way the tower counts as out until it
 reads full again. Endurance is the time from full to 22.80 V at the measured rate, and its range
 allows for the meter's 10 mV steps. NOTES.md has the finer rules.
+
+## The monsoon outlook
+Add `--monsoon examples/monsoon.json` to the command above, and the report ends with an outlook, also
+after Ctrl-C. It changes no trial. In part:
+
+    Monsoon outlook, 2027-07-01 to 2027-07-07
+
+    Towers that may go dark
+      Ramche: 24-61 hours, from 2027-07-03 23:00 at the earliest.
+      Panchase: 13-26 hours, from 2027-07-03 02:00 at the earliest.
+      Khopra: 2-19 hours, from 2027-07-03 22:00 at the earliest.
+
+    Villages that may be cut off
+      Paudwar: 2-19 hours, from 2027-07-03 22:00 at the earliest. At most 0 after replacement.
+      Sinuwa: 0-14 hours, from 2027-07-04 03:00 at the earliest. At most 14 after replacement.
+
+    Batteries to replace
+      Panchase: 38% of its rating. Needed by Nangi, Paudwar.
+      Khopra: 54% of its rating. Needed by Paudwar.
+
+The two counts are the total hours at best and at worst. The outlook assumes that:
+- Every battery is full at the monsoon's first midnight, and wears no further.
+- Each hour, a battery gains its panel's output, reckoned as for the trials, less the map's load. The
+  tower is dark for an hour that ends with its battery empty, and comes back as soon as one doesn't.
+- At worst, a battery holds the low end of its printed Range and gets 80% of the sunshine. At best, it
+  holds the high end and gets all of it. **A duller monsoon than that can be worse than the outlook.**
+- A tower that isn't ranked is "not measured": always dark at worst, and never at best.
+- A village is cut off for an hour in which it has no route that avoids the dark towers. Nothing else
+  fails, such as a link or an uplink.
+- A new battery holds exactly its rating.
+
+Replacement is judged at worst. The list starts with the batteries under 80% of their rating, in the
+ranking's order, and then those not measured. From its end to its start, each is struck off if leaving
+it as it is would cost no village an hour. So those that remain do as well as replacing them all, and
+each is needed, though a different choice might be shorter. A sound battery is never listed, so a
+village can have hours left after replacement, as Sinuwa does.
 
 ## Limits
 - **With less than 80% of the forecast sunshine, a tested battery can still sink below its floor or
@@ -91,7 +129,21 @@ Where those proofs stop:
 - They say that no order is unsafe. That trials do start, and go on as long as they may, is only
   tested.
 
-Checked whenever an order is made: it expires within 15 minutes.
+Proved about the outlook, for any map, monsoon and ranking:
+- If a battery lies in its printed range, and its panel gets 80% to 100% of the sunshine in each hour,
+  its tower is dark in all of the hours at best, and in none but the hours at worst. The same then
+  goes for the hours in which each village is cut off. This shares the trials' reckoning of a panel's
+  output, which is rounded down to a milliwatt.
+- Given the candidates, and each tower's dark hours with its old battery and a new one, replacing
+  those that are listed cuts each village off in just the same hours as replacing them all. Each is
+  needed by some village, and "Needed by" has exactly the villages that would lose another hour.
+
+Only tested about the outlook: that the counts are no wider than the rules make them, which batteries
+are candidates, a new battery's dark hours, the order of striking off, the printing, and that nothing
+above it changes. Generated networks are checked against a slow model, and against the simulator.
+
+Checked whenever an order is made: it expires within 15 minutes. Checked for every outlook: a new
+battery is never dark in an hour when the old one isn't.
 
 Only tested: the three days allowed for a recharge, silent towers, the order of trials, Ctrl-C,
 reading the files, the simulator, and the report, including how it prints an estimate. Whole runs on
@@ -99,4 +151,5 @@ generated maps, weather and equipment, and runs with lost or late radio calls, a
 minute against a separate model of the rules, with batteries that last as little as a minute.
 Given at least 80% of the forecast sun, that includes each battery's floor until it's full again.
 Silences are tried for every set of towers on generated rings of six, and with generated starting
-times. A script runs 500 towers, which takes about a second. 3,000 take about 40 s.
+times. A script runs 500 towers, which takes about a second. 3,000 take about 40 s. The outlook for
+a 120-day monsoon adds under a second for 500 towers, and about 10 s for 3,000.
