@@ -1,7 +1,11 @@
 # Notes
 
 ## Open questions
-None.
+- Is it right that a chosen tower still waits when the network can't spare it? The ticket for `--only`
+  says to start each one "as soon as it's ready". But starting both of a village's towers at once
+  would break rule 1, and starting anything beside a short trial would break rule 2. The ticket names
+  neither rule, so both are kept. The tower starts at the first check at which they allow it, and is
+  listed under Skipped if they never do.
 
 ## Rules that must always hold
 1. A full trial starts only if every village stays connected without all the towers that are being
@@ -16,21 +20,25 @@ None.
    pause order until it's full again, even if contact is lost at the worst moment. So no trial makes
    a tower go dark. The floor is 24.20 V for a full trial, and 24.80 V for a short one.
 6. A tower counts as out until it has been seen full again, with no pause order still in force.
-7. The report accounts for every tower: its estimate is honest about its error, and a trial that was
-   shortened or skipped has a reason.
+7. The report accounts for every tower: its estimate is honest about its error, a trial that was
+   shortened or skipped has a reason, and a tower that wasn't chosen is named as that alone.
 8. If the monsoon brings 80% to 100% of the given sunshine, each tower's and village's real hours lie
    within the outlook's counts, and one that doesn't appear never goes dark or is cut off.
 9. Replacing the listed batteries serves every village, at worst, as well as replacing all the worn
    and unmeasured ones, and none of them is needless.
 10. Asking for the outlook changes no trial, and nothing above it in the report.
+11. With `--only`, a tower that isn't chosen is never sent a pause order.
+12. Without `--only`, every tower is chosen, and the option's rules change no answer.
 
 ## Other rules
 - A run starts at midnight on the forecast's first day, with every simulated battery full. It ends
-  when every tower has been tested and recharged, or when the forecast does.
-- Each tower gets one trial in a run. One that's cut short isn't repeated, and a tower that's ready
-  doesn't wait for better weather.
-- Short trials go first. Full trials hold back for them until none has started for 24 hours, or half
-  of the forecast has gone. Otherwise towers start in the map's order.
+  when every chosen tower has been tested and recharged, or when the forecast does.
+- Each chosen tower gets one trial in a run. One that's cut short isn't repeated, and a tower that's
+  ready doesn't wait for better weather.
+- Of the towers that are ready at a check, short trials go first, and otherwise it's the map's order.
+- Without `--only`, full trials hold back for short ones until none has started for 24 hours, or half
+  of the forecast has gone. With it they never do, even if it names every tower.
+- If `--only` has several names that aren't in the map, the message gives the first.
 - A tower that missed the latest check doesn't count as an alternative route when a trial starts.
   After 15 minutes of silence, full trials on the route that a village is left with are ended.
 - A village whose routes have all been silent for 15 minutes holds up no trial, even on those routes,
