@@ -27,9 +27,9 @@ table closeness(obstacle: Obstacle) -> Int {
   :gave_way or :cuts_off(_, _) or :not_alone(_) => 2
 }
 
-type Progress = waiting(Obstacle) | testing | recharging | recharged(Trial)
+type Progress = not_chosen | waiting(Obstacle) | testing | recharging | recharged(Trial)
 
-pub type Outcome = skipped(Obstacle) | tested(trial: Trial, is_recharged: Bool)
+pub type Outcome = not_chosen | skipped(Obstacle) | tested(trial: Trial, is_recharged: Bool)
 
 pub type Change = started(Kind) | ended(Ending) | recharged
 pub data Event { at: Minute, tower: TowerId, change: Change }
@@ -37,6 +37,7 @@ pub data Event { at: Minute, tower: TowerId, change: Change }
 pub type Campaign {
   pub readonly roster: Roster,
   pub readonly forecast: Forecast,
+  pub readonly only: Set<TowerId>?,  // the towers to test, or none for them all
 
   // For each tower, the villages that have no route without it.
   pub readonly dependents: List<List<VillageId>>,
@@ -56,14 +57,17 @@ pub type Campaign {
 // This is from 19:00 to 06:00, and at least an hour into the run.
 spec fn is_deep_night(at: Minute) -> Bool { at >= 60 and (at % 1440 <= 360 or at % 1440 >= 1140) }
 
-pub fn Campaign.new(network: Network, forecast: Forecast) -> Campaign {
+pub fn Campaign.new(network: Network, forecast: Forecast, only: Set<TowerId>? = none) -> Campaign {
   claim every tower: TowerId { not result.heard_at_night.has(tower) }
 
   Campaign {
     roster: Roster(network),
     forecast,
+    only,
     dependents: List.filled_by(network.towers.size, tower => network.cut_off([tower])),
-    progress: List<Progress>.filled(network.towers.size, :waiting(:no_sun)),
+    progress: List<Progress>.filled_by(network.towers.size, tower => {
+      if only is some(chosen) and not chosen.has(tower) { :not_chosen } else { :waiting(:no_sun) }
+    }),
     last_heard: List<Minute>.filled(network.towers.size, 0),
   }
 }
@@ -144,13 +148,16 @@ pub fn Campaign.interrupt(edit self, now: Minute) -> List<Message> {
   out.map(tower => Message { tower, order: :resume })
 }
 
-pub fn Campaign.is_finished(self) -> Bool { @progress.all(progress => progress is :recharged(_)) }
+pub fn Campaign.is_finished(self) -> Bool {
+  @progress.all(progress => progress is :not_chosen | :recharged(_))
+}
 
 // Returns what has happened since the last call.
 pub fn Campaign.take_events(edit self) -> List<Event> { replace(edit @events, []) }
 
 pub fn Campaign.outcome(self, tower: TowerId) -> Outcome {
   match @progress[tower] {
+    :not_chosen => :not_chosen
     :waiting(obstacle) => :skipped(obstacle)
     :testing | :recharging => :tested(@roster.trial_of(tower), false)
     :recharged(trial) => :tested(trial, true)

@@ -100,6 +100,34 @@ test "of two times that it came as close, the later one explains it" {
   expect campaign.outcome(2) is :skipped(:cuts_off(0, _))
 }
 
+fn sunny_week_for(only: [TowerId], network: Network) -> Campaign {
+  after_first_night(network, forecast_of([100; 7]), Set.of(only))
+}
+
+test "only the chosen towers are tested, and the campaign is finished once they're recharged" {
+  var campaign = sunny_week_for([1], network_of(3, [0, 1, 2], [], [[0, 1, 2]]))
+  campaign.hear(noon, [full; 3])
+  expect campaign.started() == [1]
+
+  campaign.hear(noon + 15, [full, none, full])
+  expect not campaign.is_finished()
+  campaign.hear(noon + 20, [full; 3])
+  expect campaign.is_finished() and campaign.started() == []
+  expect campaign.outcome(0) == :not_chosen and campaign.outcome(2) == :not_chosen
+}
+
+test "a tower that isn't chosen is an alternative route, but only while it answers" {
+  var campaign = sunny_week_for([0], two_uplinks())
+  campaign.hear(noon, [full, none])
+  expect campaign.outcome(0) == :skipped(:cuts_off(0, 1))
+
+  campaign.hear(noon + 5, [full, full])
+  expect campaign.started() == [0] and campaign.roster.trial_of(0).kind is :full
+
+  campaign.hear(noon + 20, [25_590, none])
+  expect campaign.roster.trial_of(0).ending == :needed_by(0)
+}
+
 type Reading = no_answer | part_charged | charged
 
 // There's enough sun for a trial if a tower that was ready would start one.

@@ -23,8 +23,10 @@ pub fn event_line(campaign: Campaign, event: Event) -> Text {
 
 pub fn render(campaign: Campaign) -> Text {
   var shortened = List<Text>(), skipped = List<Text>(), not_recharged = List<Text>()
+  var not_chosen = List<Text>()
   for id, tower in campaign.roster.network.towers {
     match campaign.outcome(id) {
+      :not_chosen => not_chosen.push(tower.name)
       :skipped(obstacle) => skipped.push("{tower.name}: {skip_reason(campaign, obstacle)}.")
       :tested(trial, is_recharged) => {
         remarks = remarks_on(campaign, trial)
@@ -41,6 +43,7 @@ pub fn render(campaign: Campaign) -> Text {
     + section("Shortened", shortened)
     + section("Skipped", skipped)
     + section("Not seen full again, so check these", not_recharged)
+    + section("Not chosen for this run", on_one_line(not_chosen))
 }
 
 // Returns the batteries that have an estimate, weakest first.
@@ -132,6 +135,10 @@ fn outage_hours(monsoon: Forecast, outage: Outage) -> Text {
 
 fn section(title: Str, lines: [Text]) -> Text {
   if lines.is_empty() { "" } else { "\n{title}\n{lines.map(line => "  {line}\n").join("")}" }
+}
+
+fn on_one_line(names: [Text]) -> List<Text> {
+  if names.is_empty() { [] } else { ["{names.join(", ")}."] }
 }
 
 // Returns a sentence for each way in which this fell short of a full trial that reached its floor.

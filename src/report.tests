@@ -96,6 +96,32 @@ test "reasons name the towers and villages that were involved" {
   )
 }
 
+test "the towers that weren't chosen come last, on one line, and aren't skipped by an interruption" {
+  network = network_of(5, [0, 1, 2, 3, 4], [], [[1, 3]])
+  var campaign = after_first_night(network, forecast_of([100; 7]), Set.of([3, 1]))
+  hear(edit campaign, noon, [25_600; 5])
+  hear(edit campaign, noon + 15, [25_600, 25_570, 25_600, 25_600, 25_600])
+  _ = campaign.interrupt(noon + 20)
+  expect render(campaign) == """
+    Battery endurance, weakest first
+    #  Tower  Hours      Range  Of rating  Trial  Started                   Measured
+    1  T1      23.3  17.5-35.0        49%  full   2027-05-10 12:00  0h15m to 25.57 V
+
+    Shortened
+      T1: Ended early, with 0h15m measured: the command was interrupted.
+
+    Skipped
+      T3: The command was interrupted before its turn.
+
+    Not seen full again, so check these
+      T1: No pause order lasts past 2027-05-10 12:30.
+
+    Not chosen for this run
+      T0, T2, T4.
+
+    """
+}
+
 table Cause    | ending: Ending  | words: Str {
   floor        | :reached_floor  | "the voltage came down to the safe floor"
   hour         | :time_up        | "its hour was up"

@@ -9,8 +9,8 @@ import ./roster { Message }
 
 const minutes_between_checks = 5
 
-// Makes checks until every tower is done or the forecast ends. `wait_until` lets the time pass. If
-// it's canceled, it tells every paused tower to start charging again before it returns.
+// Makes checks until every chosen tower is done or the forecast ends. `wait_until` lets the time
+// pass. If it's canceled, it tells every paused tower to start charging again before it returns.
 pub fn run(edit campaign: Campaign, wait_until: fn(Minute), log: fn(Str)) {
   for now in 0..=campaign.forecast.end() by minutes_between_checks {
     wait_until(now)

@@ -49,6 +49,7 @@ fn check_report(campaign: Campaign) {
       .filter(lines => lines.any(line => line.starts_with("  {tower.name}: ")))
       .map(lines => lines[0])
     match campaign.outcome(id) {
+      :not_chosen => expect rows == 0 and titles == []
       :skipped(_) => expect rows == 0 and titles == ["Skipped"]
       :tested(tested, is_recharged) => {
         expect rows == if tested.estimate() is none { 0 } else { 1 }

@@ -53,8 +53,12 @@ pub fn forecast_of(sun_percent: [Percent]) -> Forecast {
 }
 
 // A campaign in which every tower has answered at 01:00, as it has to before it's tested.
-pub fn after_first_night(network: Network, forecast: Forecast) -> Campaign {
-  var campaign = Campaign(network, forecast)
+pub fn after_first_night(
+  network: Network,
+  forecast: Forecast,
+  only: Set<TowerId>? = none,
+) -> Campaign {
+  var campaign = Campaign(network, forecast, only)
   _ = campaign.check(60, List<Millivolts?>.filled(network.towers.size, 25_540))
   campaign
 }
