@@ -230,9 +230,11 @@ fn Campaign.has_sun_to_start(self, tower: TowerId, now: Minute) -> Bool {
 
 // A short trial needs the network to itself, so full trials that overlap for days would starve the
 // towers that matter most. Full trials hold back, but not for a tower that never gets ready, and
-// not for more than half of the time.
+// not for more than half of the time. A run for a few chosen towers takes no turns.
 fn Campaign.is_turn_of_short_trials(self, now: Minute) -> Bool {
-  now < min(@last_short_start + day, @forecast.end() / 2) and not @waiting_for(:short).is_empty()
+  @only is none
+    and now < min(@last_short_start + day, @forecast.end() / 2)
+    and not @waiting_for(:short).is_empty()
 }
 
 // Names one of the missing towers, on the route that the village would need without this one.

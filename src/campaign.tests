@@ -128,6 +128,36 @@ test "a tower that isn't chosen is an alternative route, but only while it answe
   expect campaign.roster.trial_of(0).ending == :needed_by(0)
 }
 
+test "a chosen full trial doesn't hold back for a short one, even if every tower is chosen" {
+  only: List<TowerId> = each([0, 1, 4], [0, 1, 2, 3, 4])
+  var campaign = sunny_week_for(only, two_ridges())
+  campaign.hear(noon, [full, full, full, full, low])
+  expect campaign.started() == [0, 1]
+
+  campaign.hear(noon + 5, [25_590, 25_590, full, full, full])
+  expect campaign.outcome(4) == :skipped(:not_alone(0))
+}
+
+test "of the chosen towers that are ready together, a short trial goes first, and alone" {
+  var campaign = sunny_week_for([0, 4], two_ridges())
+  campaign.hear(noon, [full; 5])
+  expect campaign.started() == [4]
+  expect campaign.outcome(0) == :skipped(:cuts_off(1, 4))
+}
+
+test "a chosen tower that's ready still waits while its village's other tower is out" {
+  var campaign = sunny_week_for([1, 0], two_uplinks())
+  campaign.hear(noon, [full, full])
+  expect campaign.started() == [0]
+
+  campaign.hear(noon + 15, [none, full])
+  campaign.hear(noon + 20, [low, full])
+  expect campaign.outcome(1) == :skipped(:cuts_off(0, 0))
+
+  campaign.hear(noon + 25, [full, full])
+  expect campaign.started() == [1]
+}
+
 type Reading = no_answer | part_charged | charged
 
 // There's enough sun for a trial if a tower that was ready would start one.
