@@ -1,4 +1,5 @@
-// battery-trials MAP FORECAST [--conditions FILE] [--monsoon FILE] [--speed N] [--quiet]
+// battery-trials MAP FORECAST [--conditions FILE] [--monsoon FILE] [--only TOWER]... [--speed N]
+//   [--quiet]
 //
 // Runs battery trials at simulated towers. It logs each event to standard error, and prints the
 // report to standard output.
@@ -11,6 +12,7 @@ import ./campaign { Campaign }
 import ./forecast { Forecast }
 import ./map_file
 import ./mountain { Conditions, Mountain }
+import ./network { Network, TowerId }
 import ./radio { Radio }
 import ./report
 import ./runner
@@ -27,6 +29,7 @@ data Options {
   forecast: cli.File,     // each day's expected sunshine; the trials fit into these days
   conditions: cli.File?,  // the simulated batteries' health, radio silences and real weather
   monsoon: cli.File?,     // each day's sunshine in the monsoon, for an outlook after the report
+  only: List<Text>,       // test just this tower, named exactly as in the map
   speed: Speed?,          // run only N times faster than real life, so that you can watch
   quiet: Bool,            // don't log the events
 }
@@ -36,6 +39,7 @@ Options is cli.Cli {
   forecast as "FORECAST",
   conditions as "--conditions FILE",
   monsoon as "--monsoon FILE",
+  only as "--only TOWER",
   speed as "--speed N",
   quiet as "-q --quiet"
 }
@@ -52,6 +56,16 @@ fn load_forecast(file: cli.File) -> Forecast {
   load(file, source => json.decode_strict<Forecast>(source))
 }
 
+// Returns the towers that `--only` names, or none if it wasn't given.
+fn choose(network: Network, names: [Text]) -> Set<TowerId>? {
+  if names.is_empty() { return none }
+  towers = names.map(name => map_file.find_tower(network.towers, name)) catch e {
+    fail BadInput { message: "--only: {e}" }
+  }
+
+  Set.of(towers)
+}
+
 // Returns the trials, the towers to run them at, and the monsoon if there is one.
 fn prepare(options: Options) -> (Campaign, Mountain, Forecast?) {
   network = load(options.map, source => map_file.parse(source))
@@ -62,7 +76,8 @@ fn prepare(options: Options) -> (Campaign, Mountain, Forecast?) {
     Mountain(network, forecast, Conditions {}) catch _ { panic("no conditions name no towers") }
   }
 
-  (Campaign(network, forecast), mountain, options.monsoon.map(file => load_forecast(file)))
+  campaign = Campaign(network, forecast, choose(network, options.only))
+  (campaign, mountain, options.monsoon.map(file => load_forecast(file)))
 }
 
 fn run_trials(edit campaign: Campaign, take mountain: Mountain, options: Options) {

@@ -199,6 +199,70 @@ test "the outlook follows Ctrl-C too, with the towers that weren't reached as no
   })
 }
 
+test "a name that isn't exactly a tower's is refused, before any trial" {
+  with_tool(() => {
+    name = each("Beni", "mohare", "Moh", "Nangi")
+    expect run_command("map forecast --only Mohare --only {name} --only Ramche")
+      == refused("--only: the map has no tower named {name}")
+    expect run_command("map forecast --only").exit_code == 2
+  })
+}
+
+test "a tower can be chosen whatever its name has in it" {
+  with_tool(() => {
+    name = each("मोहरे", "Mohare, upper", " Mohare", "-Mohare")
+    write_file("map", two_towers(2400).replace("Mohare", name))
+    run = run_command("map forecast '--only={name}'")
+    expect run.stderr.contains("  {name}: full trial started\n")
+    expect run.stdout.ends_with("\nNot chosen for this run\n  Ramche.\n")
+  })
+}
+
+test "the order of the chosen names doesn't matter, and nor does a repeat" {
+  with_tool(() => {
+    write_file("map", two_towers(2400))
+    names = each("Ramche --only Mohare", "Ramche --only Mohare --only Ramche")
+    expect run_command("map forecast --only {names}") == run_command("map forecast")
+  })
+}
+
+test "Ctrl-C skips only the chosen towers, and the others come before the outlook" {
+  with_tool(() => {
+    write_file("map", two_towers(2400))
+    process = scenarios.start_command("map forecast --only Ramche --monsoon monsoon --speed 60")
+    scenarios.wait(1m)
+    process.signal(:int)
+    expect process.wait_for_exit(1s) == 130
+    report = """
+      No battery's endurance could be estimated.
+
+      Skipped
+        Ramche: The command was interrupted before its turn.
+
+      Not chosen for this run
+        Mohare.
+
+      Monsoon outlook, 2026-12-31 to 2027-01-01
+
+      Towers that may go dark
+        Mohare: not measured.
+        Ramche: not measured.
+
+      """
+    expect process.stdout().starts_with(report)
+  })
+}
+
+test "the run ends once the chosen towers are full again" {
+  with_tool(() => {
+    write_file("map", two_towers(2400).replace(`["Mohare", "Ramche"]`, `["Mohare"]`))
+    start = Clock.monotonic()
+    run = run_command("map forecast --only Mohare --speed 3600")
+    expect run.stderr.ends_with("2027-05-10 09:55  Mohare: full again\n")
+    expect 9s < Clock.monotonic() - start < 10s
+  })
+}
+
 // The cases from here on are the owner's, for the rule that a battery keeps its floor until it's
 // full.
 
