@@ -1,5 +1,5 @@
 import ./forecast { Percent, hour }
-import ./network { Equipment }
+import ./network { Equipment, Village }
 import ./samples { after_first_night, equipped, forecast_of, network_of, two_ridges, usual }
 import ./watchdog
 
@@ -363,5 +363,69 @@ test "towers that went silent at different times let just those trials start tha
   for tower in towers.filter(tower => not (silent + out).has(tower)) {
     expect campaign.connections(out + [tower]).has(false)
       or campaign.connections(silent + out + [tower]) != within_help
+  }
+}
+
+// The towers that a check should start, written from the ticket and from rules 1 and 2. `silent`
+// missed this check, and `dark` missed the last three.
+fn Campaign.due_to_start(
+  self,
+  ready: [TowerId],
+  already_out: [TowerId],
+  silent: [TowerId],
+  dark: [TowerId],
+) -> List<TowerId> {
+  sole_routes = ready.filter(tower => @connections([tower]).has(false))
+  if already_out.is_empty() and sole_routes.first() is some(tower) { return [tower] }
+
+  var starting = List<TowerId>()
+  for tower in ready {
+    out = already_out + starting + [tower]
+    if not @connections(out).has(false) and @connections(out + silent) == @connections(dark) {
+      starting.push(tower)
+    }
+  }
+
+  starting
+}
+
+test "each chosen tower starts at the first check at which it's ready and can be spared" (
+  ring: Ring,
+  has_spur: [Bool; 2],
+  is_left_out: [Bool; 6],
+  checks: [[Reading; 6]; 10],
+) {
+  // A village with just one tower makes that tower's trial a short one.
+  var villages = copy ring.network().villages
+  for at, is_added in has_spur {
+    if is_added {
+      villages.push(Village { name: "Spur {at}", towers: [(ring.late + at) % 6] })
+    }
+  }
+
+  towers = List<TowerId>.filled_by(6, tower => tower)
+  var waiting = towers.filter(tower => not is_left_out[tower]), missed = [0; 6]
+  var campaign = sunny_week_for(waiting, Network { ..ring.network(), villages })
+  campaign.hear(noon - 5, [low; 6])
+  for at, answers in checks {
+    campaign.hear(noon + at * 5, answers.map(answer => match answer {
+      :charged => full
+      :part_charged => low
+      :no_answer => none
+    }))
+
+    for tower in towers {
+      missed[tower] = if answers[tower] is :no_answer { missed[tower] + 1 } else { 0 }
+    }
+
+    started = campaign.started()
+    expect started == campaign.due_to_start(
+      waiting.filter(tower => answers[tower] is :charged),
+      campaign.roster.out().filter(tower => not started.has(tower)),
+      towers.filter(tower => missed[tower] > 0),
+      towers.filter(tower => missed[tower] >= 3),
+    )
+
+    waiting.retain(tower => not started.has(tower))
   }
 }

@@ -12,9 +12,14 @@ import ./trial
 data Finished { campaign: Campaign, most_out: Int }
 
 // Runs a campaign, and checks that each estimate's range holds the battery's real endurance.
-fn run_watched(network: Network, forecast: Forecast, conditions: Conditions) -> Finished {
-  var campaign = Campaign(network, forecast)
-  var watchdog = Watchdog(network, is_sun_as_planned(forecast, conditions))
+fn run_watched(
+  network: Network,
+  forecast: Forecast,
+  conditions: Conditions,
+  only: Set<TowerId>? = none,
+) -> Finished {
+  var campaign = Campaign(network, forecast, only)
+  var watchdog = Watchdog(network, only, is_sun_as_planned(forecast, conditions))
   with World = Mountain(network, forecast, conditions) {
     with Radio = Simulator(none) {
       run(edit campaign, now => watchdog.advance_to(now), _ => {})
@@ -24,7 +29,7 @@ fn run_watched(network: Network, forecast: Forecast, conditions: Conditions) -> 
     watchdog.check_end()
   }
 
-  check_report(campaign)
+  check_report(campaign, only)
   for id, tower in network.towers {
     :tested(trial, _) = campaign.outcome(id) else continue
     expect trial.ending is not none
@@ -40,10 +45,14 @@ fn run_watched(network: Network, forecast: Forecast, conditions: Conditions) -> 
 }
 
 // Every tower is in the report once or more: ranked if it has an estimate, and with a reason unless
-// it had a full trial that gave one and reached the floor.
-fn check_report(campaign: Campaign) {
+// it had a full trial that gave one and reached the floor. Those not chosen are only named, last.
+fn check_report(campaign: Campaign, only: Set<TowerId>?) {
   parts = report.render(campaign).split_text("\n\n").map(part => part.lines())
+  var others = List<Text>()
   for id, tower in campaign.roster.network.towers {
+    if only is some(chosen) and not chosen.has(id) { others.push(tower.name) }
+    expect (campaign.outcome(id) is :not_chosen) == others.has(tower.name)
+
     rows = parts[0].count(line => line.contains(" {tower.name} "))
     titles = parts
       .filter(lines => lines.any(line => line.starts_with("  {tower.name}: ")))
@@ -58,6 +67,12 @@ fn check_report(campaign: Campaign) {
         expect titles.has("Not seen full again, so check these") == not is_recharged
       }
     }
+  }
+
+  if others.is_empty() {
+    expect parts.all(lines => lines[0] != "Not chosen for this run")
+  } else {
+    expect parts[parts.size - 1] == ["Not chosen for this run", "  {others.join(", ")}."]
   }
 }
 
@@ -261,7 +276,7 @@ fn Landscape.network(self) -> Network {
   equipped(network_of(5, [0, @second_uplink], pairs, villages), @kits.map(kit => kit.equipment()))
 }
 
-test "the rules hold on any map, in any weather, with any equipment" (landscape: Landscape) {
+fn run_in(landscape: Landscape, only: Set<TowerId>?) {
   forecast = forecast_of(landscape.clouds.map(cloud => 100 - cloud))
   var conditions = Conditions {
     sun_percent: match landscape.weather {
@@ -276,7 +291,15 @@ test "the rules hold on any map, in any weather, with any equipment" (landscape:
     conditions.silences.push(silence(tower, start, minutes))
   }
 
-  _ = run_watched(landscape.network(), forecast, conditions)
+  _ = run_watched(landscape.network(), forecast, conditions, only)
+}
+
+test "the rules hold on any map, in any weather, with any equipment" (landscape: Landscape) {
+  run_in(landscape, none)
+}
+
+test "the rules hold whichever towers are chosen" (landscape: Landscape, is_left_out: [Bool; 5]) {
+  run_in(landscape, Set.of(List<TowerId>.filled_by(5, id => id).filter(id => not is_left_out[id])))
 }
 
 test "the rules hold when calls are lost, late or out of order" {

@@ -1,11 +1,12 @@
 // Watches the simulated towers minute by minute, and fails the test if a rule in NOTES.md is
 // broken. It's written from those rules, and uses none of the planner's code or constants.
 import ./forecast { Minute }
-import ./network { Network }
+import ./network { Network, TowerId }
 import ./simulator { World }
 
 pub type Watchdog {
   network: Network,
+  only: Set<TowerId>?,
   is_sun_as_planned: Bool,
   is_out: List<Bool>,
   minutes_paused: List<Int>,
@@ -14,9 +15,10 @@ pub type Watchdog {
   pub readonly most_out: Int = 0,
 }
 
-pub fn Watchdog.new(network: Network, is_sun_as_planned: Bool) -> Watchdog {
+pub fn Watchdog.new(network: Network, only: Set<TowerId>?, is_sun_as_planned: Bool) -> Watchdog {
   Watchdog {
     network,
+    only,
     is_sun_as_planned,
     is_out: List.filled(network.towers.size, false),
     minutes_paused: List.filled(network.towers.size, 0),
@@ -52,6 +54,7 @@ fn Watchdog.check_expiries(edit self, is_paused: [Bool]) {
 fn Watchdog.check_roster(edit self, is_paused: [Bool]) {
   for tower in 0..is_paused.size {
     if is_paused[tower] and not @is_out[tower] {
+      if @only is some(chosen) { expect chosen.has(tower) }
       @is_out[tower] = true
       out_count = @is_out.count(is_out => is_out)
       expect out_count == 1 or is_everyone_connected(@network, @is_out)

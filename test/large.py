@@ -67,15 +67,21 @@ def survives(down):
     return all(connected(down))
 
 
-out, most_out = set(), 0
-for tower, event in re.findall(r"  (T\d+): (.*)", run.stderr):
-    if event.endswith("started"):
-        out.add(tower)
-        most_out = max(most_out, len(out))
-        assert survives(out) if event.startswith("full") else out == {tower}, (tower, event)
-        assert event.startswith("full") == survives({tower}), (tower, event)
-    elif event == "full again":
-        out.remove(tower)
+def check_log(log):
+    """Checks that the network could spare each tower, and returns the most that were out at once."""
+    out, most_out = set(), 0
+    for tower, event in re.findall(r"  (T\d+): (.*)", log):
+        if event.endswith("started"):
+            out.add(tower)
+            most_out = max(most_out, len(out))
+            assert survives(out) if event.startswith("full") else out == {tower}, (tower, event)
+            assert event.startswith("full") == survives({tower}), (tower, event)
+        elif event == "full again":
+            out.remove(tower)
+    return most_out
+
+
+most_out = check_log(run.stderr)
 assert most_out > 100, most_out
 
 rows = re.findall(r"^ *\d+  (T\d+) +([\d.]+) +([\d.]+)-([\d.]+) +(\d+)%", run.stdout, re.M)
@@ -90,6 +96,19 @@ for tower, likely, low, high, of_rating in rows:
 
 explained = re.findall(r"^  (T\d+): ", run.stdout, re.M)
 assert {row[0] for row in rows} | set(explained) == set(names)
+
+# With --only, each chosen tower is tested or skipped, and the others are just named.
+for chosen in (rng.sample(names, 40), names):
+    options = [f"--only={name}" for name in chosen]
+    only = subprocess.run(command + options, capture_output=True, text=True, check=True)
+    assert check_log(only.stderr) > 10
+    report, _, others = only.stdout.partition("\nNot chosen for this run\n")
+    left_out = [name for name in names if name not in chosen]
+    assert others == (f"  {', '.join(left_out)}.\n" if left_out else "")
+
+    tested = re.findall(r"  (T\d+): \w+ trial started", only.stderr)
+    skipped = re.findall(r"^  (T\d+): ", report.partition("\nSkipped\n")[2].split("\n\n")[0], re.M)
+    assert sorted(tested + skipped) == sorted(chosen)
 
 started = time.monotonic()
 ahead = subprocess.run(command + ["--monsoon", "monsoon"], capture_output=True, text=True, check=True)
