@@ -54,11 +54,22 @@ pub type Campaign {
   claim @roster.began_in_sun(@forecast)
   claim every trial in @roster.trials { @heard_at_night.has(trial.tower) }
 
+  // Only a chosen tower ever waits for a trial, or has one.
+  claim every tower, progress in @progress {
+    if progress is :waiting(_) { @is_chosen(tower) }
+  }
+  claim every trial in @roster.trials { @is_chosen(trial.tower) }
+
+pub spec fn Campaign.is_chosen(self, tower: Int) -> Bool {
+  if @only is some(chosen) { chosen.has(tower) }
+}
+
 // This is from 19:00 to 06:00, and at least an hour into the run.
 spec fn is_deep_night(at: Minute) -> Bool { at >= 60 and (at % 1440 <= 360 or at % 1440 >= 1140) }
 
 pub fn Campaign.new(network: Network, forecast: Forecast, only: Set<TowerId>? = none) -> Campaign {
   claim every tower: TowerId { not result.heard_at_night.has(tower) }
+  claim result.only == only and result.roster.network == network
 
   Campaign {
     roster: Roster(network),
@@ -96,7 +107,7 @@ pub fn Campaign.check(edit self, now: Minute, voltages: [Millivolts?]) -> List<M
       or is_deep_night(now) and tower < voltages.size and voltages[tower] is not none
   }
 
-  claim @roster.network == old @roster.network and @forecast == old @forecast
+  claim @roster.network == old @roster.network and @forecast == old @forecast and @only == old @only
 
   for tower, voltage in voltages {
     if voltage is none { continue }
@@ -169,6 +180,8 @@ fn Campaign.kind_for(self, tower: TowerId) -> Kind {
 }
 
 fn Campaign.waiting_for(self, kind: Kind) -> List<TowerId> {
+  claim every tower in result { @is_chosen(tower) }
+
   var towers = List<TowerId>()
   for tower, progress in @progress {
     if progress is :waiting(_) and @kind_for(tower) == kind { towers.push(tower) }
@@ -178,6 +191,7 @@ fn Campaign.waiting_for(self, kind: Kind) -> List<TowerId> {
 }
 
 fn Campaign.consider(edit self, tower: TowerId, now: Minute, voltage: Millivolts?) {
+  proved require @is_chosen(tower)
   claim @roster.adds_at_most(old @roster, tower, now, voltage)
 
   if @try_start(tower, now, voltage) is some(obstacle) {
@@ -192,6 +206,8 @@ fn Campaign.consider(edit self, tower: TowerId, now: Minute, voltage: Millivolts
 }
 
 fn Campaign.try_start(edit self, tower: TowerId, now: Minute, voltage: Millivolts?) -> Obstacle? {
+  proved require @is_chosen(tower)
+
   if not @has_sun_to_start(tower, now) { return :no_sun }
   reading = voltage else return :silent
   if reading < battery.full { return :not_full }

@@ -68,6 +68,13 @@ fn choose(network: Network, names: [Text]) -> Set<TowerId>? {
 
 // Returns the trials, the towers to run them at, and the monsoon if there is one.
 fn prepare(options: Options) -> (Campaign, Mountain, Forecast?) {
+  // With `--only`, no tower is chosen unless it's named.
+  claim if succeeds and not options.only.is_empty() {
+    every id, tower in result.0.roster.network.towers {
+      if result.0.is_chosen(id) { options.only.has(tower.name) }
+    }
+  }
+
   network = load(options.map, source => map_file.parse(source))
   forecast = load_forecast(options.forecast)
   mountain = if options.conditions is some(file) {

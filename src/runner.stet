@@ -12,6 +12,8 @@ const minutes_between_checks = 5
 // Makes checks until every chosen tower is done or the forecast ends. `wait_until` lets the time
 // pass. If it's canceled, it tells every paused tower to start charging again before it returns.
 pub fn run(edit campaign: Campaign, wait_until: fn(Minute), log: fn(Str)) {
+  claim before send_orders(sender, _, _, _) { sender.only == old campaign.only }
+
   for now in 0..=campaign.forecast.end() by minutes_between_checks {
     wait_until(now)
     voltages = radio.survey(campaign.roster.network.towers.size)
@@ -42,6 +44,11 @@ fn send_orders(
 ) -> List<Bool> {
   proved require every message in messages {
     campaign.roster.covers(message, now, voltages, campaign.forecast)
+  }
+
+  // Rule 11: a tower that isn't chosen is never sent a pause order.
+  proved require every message in messages {
+    if message.order is :pause(_) { campaign.is_chosen(message.tower) }
   }
 
   radio.deliver(messages)
