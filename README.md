@@ -53,6 +53,24 @@ at most an hour, has a floor of 24.80 V, and runs alone. Either way the tower co
 reads full again. Endurance is the time from full to 22.80 V at the measured rate, and its range
 allows for the meter's 10 mV steps. NOTES.md has the finer rules.
 
+## Testing only some towers
+To test just the towers that a run skipped, or one with a new battery, name each with `--only`:
+
+    tmp/main examples/map.json examples/forecast.json --only Ramche --only "Poon Hill"
+
+A name that isn't exactly as in the map is refused before any trial, with exit code 2. The order of
+the names doesn't matter, and nor do repeats. The other towers are never paused, but they still relay,
+and their silences still count. The report names them in its last section, before any outlook:
+
+    Not chosen for this run
+      Sarangkot, Beni, Dhampus, Panchase, Mohare, Tadapani, Khopra, Chhomrong.
+
+A chosen tower starts as soon as it's ready and the network can spare it, and full trials don't hold
+back for short ones. **It still waits if a village would be at risk,** as when that village's other
+tower is out, and a short trial still runs alone. One that never starts is listed under Skipped, with
+its reason. The run ends when the chosen towers are all tested and recharged, or the forecast does.
+In the outlook, the others are "not measured", as nothing is remembered from earlier runs.
+
 ## The monsoon outlook
 Add `--monsoon examples/monsoon.json` to the command above, and the report ends with an outlook, also
 after Ctrl-C. It changes no trial. In part:
@@ -113,7 +131,8 @@ Proved about the batteries, for every pause order, even if contact is lost and i
 
 Also proved: a trial starts only once its own tower has answered after an hour of darkness. It starts
 from that tower's reading of at least 25.60 V, and measures the fall from that reading. The real
-endurance lies in the estimate's range.
+endurance lies in the estimate's range. With `--only`, no tower is chosen unless it's named, and no
+pause order goes to a tower that isn't chosen.
 
 Where those proofs stop:
 - They take the voltage to fall evenly, the meter to be within 5 mV, and the map's load and panel to
@@ -127,7 +146,7 @@ Where those proofs stop:
   radio. That the calls reach the right towers, and that an order only counts as acknowledged when
   it was, is only tested. The estimate relies on that, as it needs an unbroken pause.
 - They say that no order is unsafe. That trials do start, and go on as long as they may, is only
-  tested.
+  tested. That includes each named tower being chosen, and starting as soon as it can be spared.
 
 Proved about the outlook, for any map, monsoon and ranking:
 - If a battery lies in its printed range, and its panel gets 80% to 100% of the sunshine in each hour,
@@ -146,9 +165,10 @@ Checked whenever an order is made: it expires within 15 minutes. Checked for eve
 battery is never dark in an hour when the old one isn't.
 
 Only tested: the three days allowed for a recharge, silent towers, the order of trials, Ctrl-C,
-reading the files, the simulator, and the report, including how it prints an estimate. Whole runs on
-generated maps, weather and equipment, and runs with lost or late radio calls, are checked minute by
-minute against a separate model of the rules, with batteries that last as little as a minute.
+reading the files and options, the simulator, and the report, including how it prints an estimate.
+Whole runs on generated maps, weather, equipment and choices of towers, and runs with lost or late
+radio calls, are checked minute by minute against a separate model of the rules, with batteries that
+last as little as a minute.
 Given at least 80% of the forecast sun, that includes each battery's floor until it's full again.
 Silences are tried for every set of towers on generated rings of six, and with generated starting
 times. A script runs 500 towers, which takes about a second. 3,000 take about 40 s. The outlook for

@@ -485,6 +485,11 @@ test "the example in README.md" {
     write_file("monsoon", example_monsoon)
     expect run_command("map forecast --conditions conditions --monsoon monsoon --quiet")
       == CommandResult { stdout: report + outlook }
+
+    expect run_command(`map forecast --only Ramche --only "Poon Hill"`).stdout.ends_with(
+      "\nNot chosen for this run\n"
+        + "  Sarangkot, Beni, Dhampus, Panchase, Mohare, Tadapani, Khopra, Chhomrong.\n"
+    )
   })
 }
 
