@@ -115,61 +115,67 @@ village can have hours left after replacement, as Sinuwa does.
   22.80 V, where the tower goes dark. The floors and the estimates are right only for such a bank.
 
 ## What's proved, and what isn't
+A tower is "out" while it's being tested or recharged.
+
 Proved about the network, for any map as it was read:
 - While a full trial is under way or recharging, or more than one tower is out, every village has a
-  route that avoids all the towers that are out. The route search misses no route, and invents none.
-- A tower with no alternative route only ever has a short trial, with no other tower out, and none of
+  route that avoids all the towers that are out. That route may pass through a tower that's silent
+  or dark. Allowing for such towers is only tested.
+- A tower with no alternative route gets only the short trial, with no other tower out, and none of
   its orders lasts past that trial's hour.
+- The search for villages that would be cut off misses no route, and invents none.
 - A pause order goes only to a tower that's out, and is dated at the current check. The tower stays
   out until it reads full and all its orders have expired.
+- With `--only`, no pause order goes to a tower that you didn't name.
 
-Proved about the batteries, for every pause order, even if contact is lost and it runs to its expiry:
-- The battery stays at or above its floor, 24.20 V or 24.80 V, until the order expires.
-- If from then on its own panel gives at least 80% of what's forecast, the battery is back at its
-  starting charge before the forecast ends, and the tower doesn't go dark meanwhile. After a
-  renewal, the battery also stays at or above its floor for all that time.
+Checked whenever an order is made: it expires within 15 minutes.
 
-Also proved: a trial starts only once its own tower has answered after an hour of darkness. It starts
-from that tower's reading of at least 25.60 V, and measures the fall from that reading. The real
-endurance lies in the estimate's range. With `--only`, no tower is chosen unless it's named, and no
-pause order goes to a tower that isn't chosen.
+Proved about the batteries:
+- A trial starts only when its tower reads at least 25.60 V, and has answered after an hour of
+  darkness. The fall is measured from that reading.
+- Even if contact is lost, the battery stays at or above its floor, 24.20 V or 24.80 V, until its
+  pause order expires.
+- If its panel then gives at least 80% of what's forecast, the battery is back at its starting charge
+  before the forecast ends, and the tower doesn't go dark meanwhile. If the trial got past its first
+  order, the battery also stays at or above its floor for all that time.
+- The real endurance lies in the estimate's range.
 
 Where those proofs stop:
-- They take the voltage to fall evenly, the meter to be within 5 mV, and the map's load and panel to
-  be right. They share the planner's table of a clear day's sun. The battery's health can be
-  anything, except as follows.
-- A first order is proved safe only for a battery that would still be running after an hour's pause.
-  That the answer at night shows this is only tested. So is the floor between that order's expiry
-  and the recharge. It rests on the panel that has just filled the battery going on carrying the
-  load, which holds in the simulator, where a day is equally cloudy throughout.
-- They begin at the readings that a check is given, and end at the orders that are handed to the
-  radio. That the calls reach the right towers, and that an order only counts as acknowledged when
-  it was, is only tested. The estimate relies on that, as it needs an unbroken pause.
+- They assume that the voltage falls evenly, that the meter is within 5 mV, and that the map's load
+  and panel and the program's table of a clear day's sun are right.
+- They assume that charging has stayed paused since the trial began. If it hadn't, the battery would
+  look better than it is, and both the floor and the range could be wrong. A trial is proved to use
+  only readings from a pause that was recorded as acknowledged. That this record is right, and that
+  readings and orders go to and from the right towers, is only tested.
+- For a trial's first order, they assume that the battery lasts over an hour. That an answer at night
+  shows this is only tested. So is the floor while a battery recharges after just that one order. It
+  relies on the panel still carrying the load, as it does in the simulator, where a day is equally
+  cloudy throughout.
 - They say that no order is unsafe. That trials do start, and go on as long as they may, is only
-  tested. That includes each named tower being chosen, and starting as soon as it can be spared.
+  tested. That includes each tower named by `--only` starting as soon as it can be spared.
 
-Proved about the outlook, for any map, monsoon and ranking:
+Proved about the outlook, on the assumptions that its section lists:
 - If a battery lies in its printed range, and its panel gets 80% to 100% of the sunshine in each hour,
-  its tower is dark in all of the hours at best, and in none but the hours at worst. The same then
-  goes for the hours in which each village is cut off. This shares the trials' reckoning of a panel's
-  output, which is rounded down to a milliwatt.
-- Given the candidates, and each tower's dark hours with its old battery and a new one, replacing
-  those that are listed cuts each village off in just the same hours as replacing them all. Each is
-  needed by some village, and "Needed by" has exactly the villages that would lose another hour.
+  its tower's dark hours lie between the best and the worst. If that's so for every tower, the same
+  goes for the hours in which each village is cut off.
+- Replacing the listed batteries serves each village just as well as replacing all the candidates.
+  Each one is needed, and "Needed by" has exactly the villages that would lose another hour without
+  it. What that choice starts from is only tested: that the candidates are the worn and unmeasured
+  batteries, and each tower's dark hours at worst with its old battery and with a new one.
 
-Only tested about the outlook: that the counts are no wider than the rules make them, which batteries
-are candidates, a new battery's dark hours, the order of striking off, the printing, and that nothing
-above it changes. Generated networks are checked against a slow model, and against the simulator.
+Only tested about the outlook: that it uses the ranking's figures, that the counts are no wider than
+the rules make them, the order of striking off, the printing, and that nothing above it changes.
+Generated networks are checked against a slow model, and against the simulator. Every outlook also
+checks that a new battery is never dark in an hour when the old one isn't.
 
-Checked whenever an order is made: it expires within 15 minutes. Checked for every outlook: a new
-battery is never dark in an hour when the old one isn't.
+Also only tested: the three days allowed for a recharge, the order of trials, Ctrl-C, reading the
+files and options, the simulator, and the report, including how it prints an estimate.
 
-Only tested: the three days allowed for a recharge, silent towers, the order of trials, Ctrl-C,
-reading the files and options, the simulator, and the report, including how it prints an estimate.
-Whole runs on generated maps, weather, equipment and choices of towers, and runs with lost or late
-radio calls, are checked minute by minute against a separate model of the rules, with batteries that
-last as little as a minute.
-Given at least 80% of the forecast sun, that includes each battery's floor until it's full again.
-Silences are tried for every set of towers on generated rings of six, and with generated starting
-times. A script runs 500 towers, which takes about a second. 3,000 take about 40 s. The outlook for
-a 120-day monsoon adds under a second for 500 towers, and about 10 s for 3,000.
+The tests check whole runs minute by minute against a separate model of the rules. They use generated
+maps, weather, equipment and choices of towers, lost or late radio calls, and batteries that last as
+little as a minute. Given at least 80% of the forecast sun, they check each battery's floor until
+it's full again. Silences are tried for every set of towers on generated rings of six, and with
+generated starting times.
+
+A script runs 500 towers, which takes about a second. 3,000 take about 40 s. The outlook for a
+120-day monsoon adds under a second for 500 towers, and about 10 s for 3,000.
