@@ -69,3 +69,56 @@ it says otherwise, a tower has 2400 Wh, a 50 W load and a 500 W panel.
 - Ctrl-C with `--only` and `--monsoon`, a hangup under nohup, a 22 s suspension, and a full disk for
   the report and for the log.
 - Up to 3,000 towers, long chains, a year's forecast, and an outlook with all but one tower unmeasured.
+
+## 2027-01-09, second review, at 9584b44
+No new bug. The code hasn't changed since the review above, so its speed bug is still open.
+
+### Another input for the speed bug
+A large run can take minutes with no silence at all. Make the script above into one ring, with
+`"uplink": i == 0`, links `[T[i], T[i - 1]]` for every i, and `T[i:i + 2]` for every village. Then run
+`tmp/main map forecast`. 3,000 towers took 150 s and 500 took 5.6 s, with just 43 trials in each.
+README.md gives about 40 s and 1 s. No cooperative has such a ring, but it's worth timing a cure on.
+Grids, trees and maps linked by distance took 7 to 15 s at 3,000, and a ring with 60 uplinks 57 s.
+
+### For the owner to decide
+Each was tried. The first four follow the written rules.
+1. **Should a new battery be listed for replacement?** A village's only tower has a battery of
+   4800 Wh in full health, a 20 W load and a 300 W panel, so it lasts 240 hours. With the example
+   forecast, its short trial shows 140.0 hours, with a range of 93.3-280.0. In a monsoon of
+   `[50, 0, 0, 0, 0, 50]`, "Batteries to replace" then has "58% of its rating. Needed by V", with no
+   range beside it. The battery would last that monsoon. The list goes by the printed figure, as its
+   ticket asked, but README.md's "A sound battery is never listed" isn't true of real batteries.
+2. **Is "test it first" the right advice when a test can't help?** With a forecast of `[100, 100]`,
+   that same tower's voltage falls too little to be ranked. With the example monsoon, its village is
+   given 0-168 hours, and the battery is listed as "not measured, so test it first", though it has
+   just been tested. `--only` gives the same again. A battery that's too weak to pause (2400 Wh at 2%,
+   with a 50 W load) gets the same line. So the list can't tell the best battery from the worst.
+3. **Should the report say that a tower has stopped answering?** With the example map and forecast,
+   silence Beni from 2027-05-10 12:00 for 50000 minutes. It's never heard from in the 13 days that
+   remain. The log has no line for it, and its reason is from the first morning: "When it was last
+   ready, Nangi couldn't have done without it...". The only hint is in Mohare's reason, which has Beni
+   as "out or silent". A dead uplink would look the same.
+4. **Should full trials hold back for a short one that the forecast rules out?** Three uplinks have
+   2400 Wh and a 50 W load. A has a 50 W panel, and is one village's only tower. B and C have 500 W
+   panels, and share another. With a forecast of `[100, 10, 10, 10]`, nothing is tested. B and C are
+   skipped since "towers with no alternative route were going first", though A never had enough sun
+   to start. Naming all three with `--only` gets B tested.
+5. **Should Ctrl-C save the report when nobody is reading the log?** Run 500 towers with the report
+   going to a file, and the log to a pipe that isn't being read, as to a pager on its first page.
+   After Ctrl-C the program ends in 10 s, and the file is empty, though README.md promises the report
+   so far. This is the standard library's documented way of stopping, and the log has to fill the
+   pipe first, so it isn't counted as a bug.
+
+### What was tried
+- 8,000 drawn runs of 1 to 7 towers, with 15,527 trials, against a model of the written rules (made
+  after reading the code). It checked that each trial starts and ends at exactly the right check, the
+  holding back for short trials, the reasons for endings and skips, the Measured column, the ranges,
+  and who is in each section. The runs had storms far below the forecast, up to 40 silences, a leap
+  day, and `--only` in 40%. Nothing differed, and 320 of them gave the same output with `--speed`.
+- 300 runs with SIGINT, SIGTERM or SIGHUP at a random moment, 121 of them signaled twice. Each report
+  agreed with its log, and had its outlook.
+- A terminal closed during a run, a log piped to `head`, and all four files overwritten during a run.
+- One kind of file given as another, repeated and missing options, nulls, links with one or three
+  ends, times with a zone, and a date that only the Nepali calendar has.
+- A 120-day outlook with every battery worn, on five shapes of 500 towers and two of 3,000. It added
+  at most 0.2 s and 11 s.
