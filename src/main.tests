@@ -945,3 +945,89 @@ test "a chosen name in the wrong case is refused" {
       == refused("--only: the map has no tower named khopra")
   })
 }
+
+// The cases from here on are the owner's, for silent towers, doubtful batteries and needless waits.
+
+test "a tower that a storm catches recharging is reported, with its time in the dark" {
+  conditions = `{"health_percent": {"Ramche": 40}, "sun_percent": [100, 0, 10, 100]}`
+  report = """
+    Battery endurance, weakest first
+    #  Tower   Hours      Range  Of rating  Trial  Started                    Measured
+    1  Ramche   19.2  18.5-19.9        40%  full   2027-05-13 13:50   1h55m to 25.32 V
+    2  Mohare   47.8  47.5-48.2       100%  full   2027-05-10 08:45  23h45m to 24.21 V
+
+    Shortened
+      Ramche: Ended early, with 1h55m measured: the sunshine in the forecast couldn't have made up for any more.
+
+    Stopped answering, so check these
+      Mohare: No answer for 15h20m in all, first at 2027-05-12 15:45. For 15h20m of that, it was being tested or recharged.
+      Ramche: No answer for 41h50m in all, first at 2027-05-11 13:15.
+
+    """
+  expect_report(two_towers(2400), [100; 4], conditions, report)
+}
+
+test "three missed checks in all are reported, chosen or not, and two aren't" {
+  map = """
+    \{
+      "towers": [
+        \{"name": "Beni", "uplink": true, "battery_wh": 2400, "load_watts": 50, "panel_watts": 500},
+        \{"name": "Mohare", "uplink": true, "battery_wh": 2400, "load_watts": 50, "panel_watts": 500},
+        \{"name": "Poon Hill", "uplink": true, "battery_wh": 2400, "load_watts": 50, "panel_watts": 500},
+        \{"name": "Ramche", "uplink": true, "battery_wh": 2400, "load_watts": 50, "panel_watts": 500}
+      ],
+      "links": [],
+      "villages": [\{"name": "Nangi", "towers": ["Beni", "Mohare", "Poon Hill", "Ramche"]}]
+    }
+    """
+  conditions = """
+    \{
+      "health_percent": \{"Ramche": 45},
+      "silences": [
+        \{"tower": "Beni", "date": "2027-05-10", "time": "12:00", "minutes": 50000},
+        \{"tower": "Mohare", "date": "2027-05-10", "time": "02:00", "minutes": 10},
+        \{"tower": "Poon Hill", "date": "2027-05-10", "time": "02:02", "minutes": 5},
+        \{"tower": "Poon Hill", "date": "2027-05-10", "time": "04:00", "minutes": 10},
+        \{"tower": "Ramche", "date": "2027-05-10", "time": "03:00", "minutes": 20},
+        \{"tower": "Ramche", "date": "2027-05-10", "time": "10:00", "minutes": 5}
+      ]
+    }
+    """
+  report = """
+    Battery endurance, weakest first
+    #  Tower   Hours      Range  Of rating  Trial  Started                   Measured
+    1  Ramche   21.7  21.4-22.1        45%  full   2027-05-10 08:55  5h40m to 24.87 V
+
+    Shortened
+      Ramche: Ended early, with 5h40m measured: the battery needed the rest of its charge to last until the sun returned.
+
+    Stopped answering, so check these
+      Beni: No answer for 3h50m in all, first at 2027-05-10 12:00. It was still silent at the end.
+      Poon Hill: No answer for 0h15m in all, first at 2027-05-10 02:05.
+      Ramche: No answer for 0h25m in all, first at 2027-05-10 03:00. For 0h05m of that, it was being tested or recharged.
+
+    Not chosen for this run
+      Beni, Mohare, Poon Hill.
+
+    """
+  expect_chosen(map, conditions, "--only Ramche", report)
+}
+
+// At this speed a check comes every 5 s, and one with a silent tower takes 0.75 s.
+test "silences are reported after Ctrl-C too, without the check that it canceled" {
+  with_tool(() => {
+    write_file(
+      "lost",
+      `{"silences": [{"tower": "Mohare", "date": "2027-05-10", "time": "00:05", "minutes": 999}]}`,
+    )
+    section = "\nStopped answering, so check these\n  Mohare: No answer for 0h15m in all,"
+      + " first at 2027-05-10 00:05. It was still silent at the end.\n"
+    (wait, is_listed) = each((12s, false), (15.4s, false), (17s, true), (20.4s, true))
+
+    process = scenarios.start_command("map forecast --conditions lost --speed 60")
+    scenarios.wait(wait)
+    process.signal(:int)
+    expect process.wait_for_exit(1s) == 130
+    expect process.stdout().ends_with("before its turn.\n" + if is_listed { section } else { "" })
+  })
+}
