@@ -9,7 +9,9 @@ import ./simulator { Simulator, World }
 import ./watchdog { Watchdog }
 import ./trial
 
-data Finished { campaign: Campaign, most_out: Int }
+const stopped_answering = "Stopped answering, so check these"
+
+data Finished { campaign: Campaign, watchdog: Watchdog, log: List<Text> }
 
 // Runs a campaign, and checks that each estimate's range holds the battery's real endurance.
 fn run_watched(
@@ -18,11 +20,11 @@ fn run_watched(
   conditions: Conditions,
   only: Set<TowerId>? = none,
 ) -> Finished {
-  var campaign = Campaign(network, forecast, only)
+  var campaign = Campaign(network, forecast, only), log = List<Text>()
   var watchdog = Watchdog(network, only, is_sun_as_planned(forecast, conditions))
   with World = Mountain(network, forecast, conditions) {
     with Radio = Simulator(none) {
-      run(edit campaign, now => watchdog.advance_to(now), _ => {})
+      run(edit campaign, now => watchdog.advance_to(now), line => log.push(line))
     }
 
     for tower in 0..network.towers.size { expect not World.is_paused(tower) }
@@ -41,11 +43,12 @@ fn run_watched(
     }
   }
 
-  Finished { campaign, most_out: watchdog.most_out }
+  Finished { campaign, watchdog, log }
 }
 
 // Every tower is in the report once or more: ranked if it has an estimate, and with a reason unless
 // it had a full trial that gave one and reached the floor. Those not chosen are only named, last.
+// Any of them may also have stopped answering, which is for `check_silences`.
 fn check_report(campaign: Campaign, only: Set<TowerId>?) {
   parts = report.render(campaign).split_text("\n\n").map(part => part.lines())
   var others = List<Text>()
@@ -57,6 +60,7 @@ fn check_report(campaign: Campaign, only: Set<TowerId>?) {
     titles = parts
       .filter(lines => lines.any(line => line.starts_with("  {tower.name}: ")))
       .map(lines => lines[0])
+      .filter(title => title != stopped_answering)
     match campaign.outcome(id) {
       :not_chosen => expect rows == 0 and titles == []
       :skipped(_) => expect rows == 0 and titles == ["Skipped"]
@@ -75,6 +79,36 @@ fn check_report(campaign: Campaign, only: Set<TowerId>?) {
     expect parts[parts.size - 1] == ["Not chosen for this run", "  {others.join(", ")}."]
   }
 }
+
+// The report tells of just those towers that the watchdog couldn't reach at three checks or more.
+// A tower is out from the start of its trial until it's full again, as the log has them.
+fn Finished.check_silences(self) {
+  forecast = @campaign.forecast
+  var expected: List<Text> = [stopped_answering]
+  for tower, missed in @watchdog.unreachable {
+    if missed.size < 3 { continue }
+    events = @log.filter(line => line.contains("  T{tower}: "))
+    while_out = missed.count(at => {
+      latest = events.last_where(line => line < forecast.label(at) + "~") else return false
+      not latest.ends_with("full again")
+    })
+
+    var line = "  T{tower}: No answer for {time_of(missed.size)} in all,"
+      + " first at {forecast.label(missed[0])}."
+    if while_out > 0 {
+      line += " For {time_of(while_out)} of that, it was being tested or recharged."
+    }
+
+    if missed.has(@watchdog.last_check) { line += " It was still silent at the end." }
+    expected.push(line)
+  }
+
+  parts = report.render(@campaign).split_text("\n\n").map(part => part.lines().join("\n"))
+  expect parts.filter(part => part.starts_with(stopped_answering))
+    == if expected.size > 1 { [expected.join("\n")] } else { [] }
+}
+
+fn time_of(checks: Int) -> Text { "{checks / 12}h{(checks % 12 * 5).zero_pad(2)}m" }
 
 // Plans count on 80% of the forecast, so their promises hold for any weather that's no duller.
 fn is_sun_as_planned(forecast: Forecast, conditions: Conditions) -> Bool {
@@ -102,7 +136,7 @@ fn silence(tower: Int, start: Int, minutes: Size) -> Silence {
 
 test "in good weather every tower is tested, some of them together" {
   finished = run_watched(two_ridges(), forecast_of([100; 8]), Conditions {})
-  expect finished.campaign.is_finished() and finished.most_out == 2
+  expect finished.campaign.is_finished() and finished.watchdog.most_out == 2
   for tower in 0..4 { expect finished.ending(tower) == :reached_floor }
   expect finished.ending(4) == :time_up
 }
@@ -203,6 +237,7 @@ test "the rules hold however weak a battery is, and one that outlasts an hour is
   }
 
   finished = run_watched(network, forecast_of([100, 100]), conditions)
+  finished.check_silences()
   if minutes_it_lasts > 60 and silences.is_empty() { expect finished.ending(0) is not none }
 }
 
@@ -291,7 +326,7 @@ fn run_in(landscape: Landscape, only: Set<TowerId>?) {
     conditions.silences.push(silence(tower, start, minutes))
   }
 
-  _ = run_watched(landscape.network(), forecast, conditions, only)
+  run_watched(landscape.network(), forecast, conditions, only).check_silences()
 }
 
 test "the rules hold on any map, in any weather, with any equipment" (landscape: Landscape) {

@@ -13,6 +13,8 @@ pub type Watchdog {
   last_reachable: List<Int>,
   now: Minute = 0,
   pub readonly most_out: Int = 0,
+  pub readonly unreachable: List<List<Minute>>,  // for each tower, the checks that it had to miss
+  pub readonly last_check: Minute = 0,
 }
 
 pub fn Watchdog.new(network: Network, only: Set<TowerId>?, is_sun_as_planned: Bool) -> Watchdog {
@@ -23,9 +25,11 @@ pub fn Watchdog.new(network: Network, only: Set<TowerId>?, is_sun_as_planned: Bo
     is_out: List.filled(network.towers.size, false),
     minutes_paused: List.filled(network.towers.size, 0),
     last_reachable: List.filled(network.towers.size, 0),
+    unreachable: List.filled(network.towers.size, List<Minute>()),
   }
 }
 
+// Lets the time pass until the next check.
 pub fn Watchdog.advance_to(edit self, until: Minute) {
   while @now < until {
     was_paused = List.filled_by(@is_out.size, tower => World.is_paused(tower))
@@ -35,6 +39,11 @@ pub fn Watchdog.advance_to(edit self, until: Minute) {
     @now += 1
     World.advance_to(@now)
     for tower, is_paused in was_paused { @check_battery(tower, is_paused) }
+  }
+
+  @last_check = until
+  for tower in 0..@unreachable.size {
+    if World.read_meter(tower) is none { @unreachable[tower].push(until) }
   }
 }
 
