@@ -21,7 +21,8 @@
    a tower go dark. The floor is 24.20 V for a full trial, and 24.80 V for a short one.
 6. A tower counts as out until it has been seen full again, with no pause order still in force.
 7. The report accounts for every tower: its estimate is honest about its error, a trial that was
-   shortened or skipped has a reason, and a tower that wasn't chosen is named as that alone.
+   shortened or skipped has a reason, and a tower that wasn't chosen is named as that, and not as
+   skipped.
 8. If the monsoon brings 80% to 100% of the given sunshine, each tower's and village's real hours lie
    within the outlook's counts, and one that doesn't appear never goes dark or is cut off.
 9. Replacing the listed batteries serves every village, at worst, as well as replacing all the worn
@@ -29,6 +30,8 @@
 10. Asking for the outlook changes no trial, and nothing above it in the report.
 11. With `--only`, a tower that isn't chosen is never sent a pause order.
 12. Without `--only`, every tower is chosen, and the option's rules change no answer.
+13. A tower that missed three checks in all is always reported as having stopped answering, chosen or
+    not, and no other is.
 
 ## Other rules
 - A run starts at midnight on the forecast's first day, with every simulated battery full. It ends
@@ -44,6 +47,8 @@
 - A village whose routes have all been silent for 15 minutes holds up no trial, even on those routes,
   though it may be just the radio. Until they have, no full trial starts.
 - A tower that never reads full again stays out for the rest of the run, and the report lists it.
+- A check that Ctrl-C cancels is neither missed nor answered, so "still silent at the end" then goes
+  by the check before it.
 - Plans count on 80% of the forecast sunshine. A clear day runs from 06:00 to 18:00.
 - A pause order is renewed only if, were it to run to its expiry, the battery would stay at or above
   its floor until it's full again, at the worst rate that the readings allow. Exactly at the floor is

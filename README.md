@@ -19,6 +19,14 @@ Events are logged to standard error, unless you pass `--quiet`. The report follo
       Poon Hill: Ended early, with 3h35m measured: contact was lost.
       Khopra: Short trial only, as there's no other route to Paudwar.
 
+    Stopped answering, so check these
+      Panchase: No answer for 4h35m in all, first at 2027-05-15 02:30.
+      Poon Hill: No answer for 3h00m in all, first at 2027-05-11 14:00. For 3h00m of that, it was being tested or recharged.
+
+That last section has every tower that missed three checks or more in all, in the map's order. Each
+counts as five minutes. Such a tower may have gone dark, or just lost its radio. Its line also says if
+it was still silent at the run's last check.
+
 The simulation runs as fast as it can. To watch it at an hour a second, add `--speed 3600`. Ctrl-C
 tells every paused tower to charge again, and prints the report so far. The exit code is 0 with a
 report, 2 for bad input, and 3 if the report couldn't be written.
@@ -110,7 +118,8 @@ village can have hours left after replacement, as Sinuwa does.
 ## Limits
 - **With less than 80% of the forecast sunshine, a tested battery can still sink below its floor or
   go dark, and this can cut off a village.** Trials don't react to a wrong forecast, since by the time
-  a storm shows, the charge is already spent.
+  a storm shows, the charge is already spent. A tower that goes dark for three checks is listed under
+  "Stopped answering".
 - Every tower is taken to have a 24 V bank, whose voltage falls evenly from 25.60 V when it's full to
   22.80 V, where the tower goes dark. The floors and the estimates are right only for such a bank.
 

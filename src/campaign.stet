@@ -1,9 +1,12 @@
 // Decides at each check which trials start, and keeps what the report needs about every tower.
+import ./attendance { Attendance }
 import ./battery { Millivolts }
 import ./forecast { Forecast, Minute, day, ends_dark_hour }
 import ./network { Network, TowerId, VillageId }
 import ./roster { Message, Roster }
 import ./trial { Ending, Kind, Trial, short_trial_minutes }
+
+pub const minutes_between_checks = 5
 
 // A missed check or two is usually just the radio, and no reason to end another tower's trial or to
 // give a village up.
@@ -43,6 +46,7 @@ pub type Campaign {
   pub readonly dependents: List<List<VillageId>>,
   progress: List<Progress>,
   last_heard: List<Minute>,
+  pub readonly attendance: List<Attendance>,
   last_short_start: Minute = 0,
   events: List<Event> = [],
   pub readonly is_interrupted: Bool = false,
@@ -80,6 +84,7 @@ pub fn Campaign.new(network: Network, forecast: Forecast, only: Set<TowerId>? = 
       if only is some(chosen) and not chosen.has(tower) { :not_chosen } else { :waiting(:no_sun) }
     }),
     last_heard: List<Minute>.filled(network.towers.size, 0),
+    attendance: List.filled(network.towers.size, Attendance {}),
   }
 }
 
@@ -110,6 +115,8 @@ pub fn Campaign.check(edit self, now: Minute, voltages: [Millivolts?]) -> List<M
   claim @roster.network == old @roster.network and @forecast == old @forecast and @only == old @only
 
   for tower, voltage in voltages {
+    is_out = @progress[tower] is :testing | :recharging
+    @attendance[tower].record(now, has_answered: voltage is not none, is_out)
     if voltage is none { continue }
     @last_heard[tower] = now
     if ends_dark_hour(now) { @heard_at_night.add(tower) }

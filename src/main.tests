@@ -69,6 +69,9 @@ test "a battery that can't last an hour isn't paused, and the report says so" {
       Skipped
         Mohare: When enough sun for a trial was last forecast, it hadn't yet answered after an hour of darkness. Its battery may be too weak to pause, so check it.
 
+      Stopped answering, so check these
+        Mohare: No answer for 12h10m in all, first at 2027-05-10 00:30. It was still silent at the end.
+
       """
     expect run_command("map forecast --conditions dead") == CommandResult { stdout: report }
   })
@@ -316,6 +319,9 @@ test "a weak battery reaches its floor by day, while a strong one is tested into
     Shortened
       Mohare: Ended early, with 11h55m measured: Nangi came to depend on it when another tower went silent.
 
+    Stopped answering, so check these
+      Ramche: No answer for 10h30m in all, first at 2027-05-10 04:50.
+
     """
   expect_report(two_towers(2400), [100; 6], conditions, report)
 }
@@ -369,6 +375,9 @@ test "a trial whose tower goes silent for the night ends with its order" {
       Mohare: Ended early, with 6h00m measured: contact was lost.
       Ramche: Ended early, with 5h40m measured: the battery needed the rest of its charge to last until the sun returned.
 
+    Stopped answering, so check these
+      Mohare: No answer for 15h00m in all, first at 2027-05-10 15:00. For 15h00m of that, it was being tested or recharged.
+
     """
   expect_report(two_towers(2400), [90; 6], conditions, report)
 }
@@ -384,6 +393,9 @@ test "a storm that wasn't forecast finds the tested battery full" {
     Shortened
       Mohare: Ended early, with 6h30m measured: the battery needed the rest of its charge to last until the sun returned.
       Ramche: Ended early, with 3h20m measured: the battery needed the rest of its charge to last until the sun returned.
+
+    Stopped answering, so check these
+      Ramche: No answer for 4h10m in all, first at 2027-05-12 02:55.
 
     """
   expect_report(two_towers(2400), [90; 6], conditions, report)
@@ -411,6 +423,9 @@ test "a short trial runs its hour, and a battery that's too weak to pause is ski
 
     Skipped
       Beni: When enough sun for a trial was last forecast, it hadn't yet answered after an hour of darkness. Its battery may be too weak to pause, so check it.
+
+    Stopped answering, so check these
+      Beni: No answer for 26h30m in all, first at 2027-05-10 00:05. It was still silent at the end.
 
     """
   expect_report(map, [90; 2], conditions, report)
@@ -445,6 +460,10 @@ test "the example in README.md" {
       Khopra: Short trial only, as there's no other route to Paudwar.
       Chhomrong: Short trial only, as there's no other route to Sinuwa.
       Ramche: Ended early, with 1h30m measured: the sunshine in the forecast couldn't have made up for any more.
+
+    Stopped answering, so check these
+      Panchase: No answer for 4h35m in all, first at 2027-05-15 02:30.
+      Poon Hill: No answer for 3h00m in all, first at 2027-05-11 14:00. For 3h00m of that, it was being tested or recharged.
 
     """
   outlook = """
@@ -668,6 +687,10 @@ test "of the towers that weren't measured, only one that's needed is listed" {
       Khopra: The forecast never had enough sun for its panel to make up for a trial that day.
       Ramche: The forecast never had enough sun for its panel to make up for a trial that day.
 
+    Stopped answering, so check these
+      Khopra: No answer for 43h05m in all, first at 2027-05-13 04:45. It was still silent at the end.
+      Ramche: No answer for 43h05m in all, first at 2027-05-13 04:45. It was still silent at the end.
+
     Monsoon outlook, 2027-07-01 to 2027-07-03
 
     Towers that may go dark
@@ -847,6 +870,9 @@ test "a chosen tower that's never ready is skipped, and holds up no full trial" 
     Skipped
       Khopra: The forecast never had enough sun for its panel to make up for a trial that day.
 
+    Stopped answering, so check these
+      Khopra: No answer for 46h20m in all, first at 2027-05-11 19:25. It was still silent at the end.
+
     Not chosen for this run
       Beni, Poon Hill, Ramche.
 
@@ -897,6 +923,9 @@ test "the silence of a tower that isn't chosen still ends a trial" {
 
     Shortened
       Ramche: Ended early, with 3h10m measured: Nangi came to depend on it when another tower went silent.
+
+    Stopped answering, so check these
+      Mohare: No answer for 0h40m in all, first at 2027-05-10 12:00. It was still silent at the end.
 
     Not chosen for this run
       Mohare.

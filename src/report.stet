@@ -1,7 +1,8 @@
 // Puts a campaign into words: a line for each event, and the report at the end.
 import unicode
+import ./attendance { Attendance }
 import ./battery { Estimate, Millivolts }
-import ./campaign { Campaign, Event, Obstacle }
+import ./campaign { Campaign, Event, Obstacle, minutes_between_checks }
 import ./figures { Figures }
 import ./forecast { Forecast, hour }
 import ./network { TowerId, VillageId }
@@ -23,8 +24,12 @@ pub fn event_line(campaign: Campaign, event: Event) -> Text {
 
 pub fn render(campaign: Campaign) -> Text {
   var shortened = List<Text>(), skipped = List<Text>(), not_recharged = List<Text>()
-  var not_chosen = List<Text>()
+  var silent = List<Text>(), not_chosen = List<Text>()
   for id, tower in campaign.roster.network.towers {
+    if campaign.attendance[id].is_worth_reporting() {
+      silent.push("{tower.name}: {silence(campaign.forecast, campaign.attendance[id])}")
+    }
+
     match campaign.outcome(id) {
       :not_chosen => not_chosen.push(tower.name)
       :skipped(obstacle) => skipped.push("{tower.name}: {skip_reason(campaign, obstacle)}.")
@@ -43,6 +48,7 @@ pub fn render(campaign: Campaign) -> Text {
     + section("Shortened", shortened)
     + section("Skipped", skipped)
     + section("Not seen full again, so check these", not_recharged)
+    + section("Stopped answering, so check these", silent)
     + section("Not chosen for this run", on_one_line(not_chosen))
 }
 
@@ -166,6 +172,19 @@ fn remarks_on(campaign: Campaign, trial: Trial) -> List<Text> {
   }
 
   remarks
+}
+
+fn silence(forecast: Forecast, attendance: Attendance) -> Text {
+  first = attendance.first_missed else panic("only a tower that missed a check is listed")
+  in_all = duration(attendance.missed * minutes_between_checks)
+  var text = "No answer for {in_all} in all, first at {forecast.label(first)}."
+  if attendance.missed_while_out > 0 {
+    while_out = duration(attendance.missed_while_out * minutes_between_checks)
+    text.add(" For {while_out} of that, it was being tested or recharged.")
+  }
+
+  if attendance.missed_latest { text.add(" It was still silent at the end.") }
+  text
 }
 
 fn ending_reason(campaign: Campaign, ending: Ending) -> Text {

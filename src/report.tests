@@ -54,6 +54,9 @@ test "towers that got no estimate are all explained" {
       T3: When enough sun for a trial was last forecast, its battery wasn't full, so check its panel.
       T4: The forecast never had enough sun for its panel to make up for a trial that day.
 
+    Stopped answering, so check these
+      T2: No answer for 0h15m in all, first at 2027-05-10 12:00. It was still silent at the end.
+
     """
 }
 

@@ -1,13 +1,11 @@
 // Runs a campaign over the radio.
 import tasks
 import ./battery { Millivolts }
-import ./campaign { Campaign }
+import ./campaign { Campaign, minutes_between_checks }
 import ./forecast { Minute }
 import ./radio
 import ./report
 import ./roster { Message }
-
-const minutes_between_checks = 5
 
 // Makes checks until every chosen tower is done or the forecast ends. `wait_until` lets the time
 // pass. If it's canceled, it tells every paused tower to start charging again before it returns.
