@@ -74,6 +74,7 @@ spec fn is_deep_night(at: Minute) -> Bool { at >= 60 and (at % 1440 <= 360 or at
 pub fn Campaign.new(network: Network, forecast: Forecast, only: Set<TowerId>? = none) -> Campaign {
   claim every tower: TowerId { not result.heard_at_night.has(tower) }
   claim result.only == only and result.roster.network == network
+  claim every attendance in result.attendance { attendance.missed == 0 }
 
   Campaign {
     roster: Roster(network),
@@ -112,6 +113,12 @@ pub fn Campaign.check(edit self, now: Minute, voltages: [Millivolts?]) -> List<M
       or is_deep_night(now) and tower < voltages.size and voltages[tower] is not none
   }
 
+  // Rule 13: every check that a tower misses is counted, and no other is.
+  claim every tower, voltage in voltages {
+    @attendance[tower].missed
+      == (old @attendance)[tower].missed + if voltage is none { 1 } else { 0 }
+  }
+
   claim @roster.network == old @roster.network and @forecast == old @forecast and @only == old @only
 
   for tower, voltage in voltages {
@@ -148,7 +155,7 @@ pub fn Campaign.check(edit self, now: Minute, voltages: [Millivolts?]) -> List<M
 // Records that a message from `check` was acknowledged.
 pub fn Campaign.confirm(edit self, message: Message) {
   claim @roster.continues(old @roster) and @forecast == old @forecast
-  claim @heard_at_night == old @heard_at_night
+  claim @heard_at_night == old @heard_at_night and @attendance == old @attendance
 
   if message.order is :pause(order) { @roster.confirm(message.tower, order) }
 }
@@ -158,6 +165,7 @@ pub fn Campaign.interrupt(edit self, now: Minute) -> List<Message> {
   claim every message in result { message.order is :resume }
   claim result.map(message => message.tower) == @roster.out()
   claim @roster.continues(old @roster) and @heard_at_night == old @heard_at_night
+  claim @attendance == old @attendance
 
   @is_interrupted = true
   out = @roster.out()
