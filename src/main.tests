@@ -1060,3 +1060,122 @@ test "silences are reported after Ctrl-C too, without the check that it canceled
     expect process.stdout().ends_with("before its turn.\n" + if is_listed { section } else { "" })
   })
 }
+
+fn expect_ahead(map: Str, sun_percent: [Int], conditions: Str, monsoon: [Int], report: Str) {
+  with_tool(() => {
+    write_file("map", map)
+    write_file("forecast", "\{\"first_day\": \"2027-05-10\", \"sun_percent\": {sun_percent}}")
+    write_file("conditions", conditions)
+    write_file("monsoon", "\{\"first_day\": \"2027-07-01\", \"sun_percent\": {monsoon}}")
+    run = run_command("map forecast --conditions conditions --monsoon monsoon")
+    expect run.exit_code == 0 and run.stdout == report
+  })
+}
+
+fn khopra_alone(battery_wh: Int, load_watts: Int, panel_watts: Int) -> Text {
+  """
+    \{
+      "towers": [
+        \{"name": "Khopra", "uplink": true, "battery_wh": {battery_wh}, "load_watts": {load_watts}, "panel_watts": {panel_watts}}
+      ],
+      "links": [],
+      "villages": [\{"name": "Paudwar", "towers": ["Khopra"]}]
+    }
+    """
+}
+
+test "a new battery that a short trial underrates isn't called worn" {
+  sun_percent = [95, 90, 85, 30, 20, 80, 90, 90, 85, 80, 75, 70, 50, 30]
+  report = """
+    Battery endurance, weakest first
+    #  Tower   Hours       Range  Of rating  Trial  Started                   Measured
+    1  Khopra  140.0  93.3-280.0        58%  short  2027-05-10 08:10  1h00m to 25.58 V
+
+    Shortened
+      Khopra: Short trial only, as there's no other route to Paudwar.
+
+    Monsoon outlook, 2027-07-01 to 2027-07-06
+
+    Towers that may go dark
+      Khopra: 0-17 hours, from 2027-07-05 14:00 at the earliest.
+
+    Villages that may be cut off
+      Paudwar: 0-17 hours, from 2027-07-05 14:00 at the earliest. At most 0 after replacement.
+
+    Batteries to replace
+      Khopra: may be worn, at 38-117% of its rating. Needed by Paudwar.
+
+    """
+  expect_ahead(khopra_alone(4800, 20, 300), sun_percent, `{}`, [50, 0, 0, 0, 0, 50], report)
+}
+
+test "a worn battery that's shown as 80% isn't passed over" {
+  conditions = `{"health_percent": {"Khopra": 73}}`
+  report = """
+    Battery endurance, weakest first
+    #  Tower   Hours      Range  Of rating  Trial  Started                   Measured
+    1  Khopra   56.0  46.6-70.0        80%  short  2027-05-10 08:45  1h00m to 25.55 V
+
+    Shortened
+      Khopra: Short trial only, as there's no other route to Paudwar.
+
+    Monsoon outlook, 2027-07-01 to 2027-07-04
+
+    Towers that may go dark
+      Khopra: 0-16 hours, from 2027-07-03 15:00 at the earliest.
+
+    Villages that may be cut off
+      Paudwar: 0-16 hours, from 2027-07-03 15:00 at the earliest. At most 0 after replacement.
+
+    Batteries to replace
+      Khopra: may be worn, at 66-100% of its rating. Needed by Paudwar.
+
+    """
+  expect_ahead(khopra_alone(3500, 50, 500), [100; 2], conditions, [50, 0, 0, 50], report)
+}
+
+test "a worn battery is listed before one that may be worn, even if it lasts longer" {
+  map = """
+    \{
+      "towers": [
+        \{"name": "Mohare", "uplink": true, "battery_wh": 2400, "load_watts": 50, "panel_watts": 500},
+        \{"name": "Ramche", "uplink": true, "battery_wh": 4800, "load_watts": 50, "panel_watts": 500},
+        \{"name": "Khopra", "uplink": true, "battery_wh": 2400, "load_watts": 50, "panel_watts": 500}
+      ],
+      "links": [],
+      "villages": [
+        \{"name": "Nangi", "towers": ["Mohare", "Ramche"]},
+        \{"name": "Paudwar", "towers": ["Khopra"]}
+      ]
+    }
+    """
+  conditions = `{"health_percent": {"Mohare": 79, "Ramche": 45, "Khopra": 78}}`
+  report = """
+    Battery endurance, weakest first
+    #  Tower   Hours      Range  Of rating  Trial  Started                    Measured
+    1  Mohare   37.7  36.9-38.6        79%  full   2027-05-10 10:05   6h20m to 25.13 V
+    2  Khopra   40.0  35.0-46.7        83%  short  2027-05-10 08:55   1h00m to 25.53 V
+    3  Ramche   43.1  42.8-43.5        45%  full   2027-05-11 10:40  21h15m to 24.22 V
+
+    Shortened
+      Mohare: Ended early, with 6h20m measured: the battery needed the rest of its charge to last until the sun returned.
+      Khopra: Short trial only, as there's no other route to Paudwar.
+
+    Monsoon outlook, 2027-07-01 to 2027-07-04
+
+    Towers that may go dark
+      Khopra: 15-27 hours, from 2027-07-03 04:00 at the earliest.
+      Mohare: 23-25 hours, from 2027-07-03 06:00 at the earliest.
+      Ramche: 19-19 hours, from 2027-07-03 12:00 at the earliest.
+
+    Villages that may be cut off
+      Paudwar: 15-27 hours, from 2027-07-03 04:00 at the earliest. At most 14 after replacement.
+      Nangi: 19-19 hours, from 2027-07-03 12:00 at the earliest. At most 0 after replacement.
+
+    Batteries to replace
+      Ramche: 45% of its rating. Needed by Nangi.
+      Khopra: may be worn, at 72-98% of its rating. Needed by Paudwar.
+
+    """
+  expect_ahead(map, [90; 8], conditions, [50, 0, 0, 50], report)
+}
