@@ -241,6 +241,40 @@ test "the rules hold however weak a battery is, and one that outlasts an hour is
   if minutes_it_lasts > 60 and silences.is_empty() { expect finished.ending(0) is not none }
 }
 
+type RatedHours = Int where 10 <= it <= 300
+type Load = Int where 10 <= it <= 200
+type NearlyWorn = Int where 50 <= it <= 110
+
+// Rule 14. The monsoon has no sun and outlasts every battery, so any worn one costs its village
+// hours.
+test "a battery that's called worn really is, and one that really is gets listed" (
+  rated_hours: RatedHours,
+  load_watts: Load,
+  health: NearlyWorn,
+  silences: List<(Daytime, u8)>,
+) {
+  equipment = Equipment {
+    battery_wh: rated_hours * load_watts,
+    load_watts,
+    panel_watts: 15 * load_watts,
+  }
+
+  conditions = Conditions {
+    health_percent: Map.of_pairs([("T0", health)]),
+    silences: silences.map(((start, minutes)) => silence(0, start, minutes)),
+  }
+
+  // Beside a tower that isn't measured, T0 has a full trial and is still needed.
+  towers: List<TowerId> = each([0], [0, 1])
+  network = equipped(network_of(2, [0, 1], [], [towers]), [equipment, equipment])
+  finished = run_watched(network, forecast_of([100]), conditions, Set.of([TowerId(0)]))
+  (_, batteries) =
+    report.render_outlook(finished.campaign, forecast_of([0; 14])).cut_text("Batteries to replace")
+  listed = (batteries else "").cut_text("  T0: ").1
+  if health < 80 { expect listed is not none }
+  if listed is some(state) and state[0].is_digit() { expect health < 80 }
+}
+
 // Runs one tower's trial in good contact, and then again with contact lost for good: just after the
 // first order, and just after the last, which leaves the most to make up. Returns the first run.
 fn run_losing_contact(
