@@ -25,13 +25,15 @@
    skipped.
 8. If the monsoon brings 80% to 100% of the given sunshine, each tower's and village's real hours lie
    within the outlook's counts, and one that doesn't appear never goes dark or is cut off.
-9. Replacing the listed batteries serves every village, at worst, as well as replacing all the worn
-   and unmeasured ones, and none of them is needless.
+9. Replacing the listed batteries serves every village, at worst, as well as replacing all that are
+   worn, may be worn or weren't measured, and none of them is needless.
 10. Asking for the outlook changes no trial, and nothing above it in the report.
 11. With `--only`, a tower that isn't chosen is never sent a pause order.
 12. Without `--only`, every tower is chosen, and the option's rules change no answer.
 13. A tower that missed three checks in all is always reported as having stopped answering, chosen or
     not, and no other is.
+14. A battery that's called worn really is under 80% of its rating, and every one that really is gets
+    considered for replacement.
 
 ## Other rules
 - A run starts at midnight on the forecast's first day, with every simulated battery full. It ends
@@ -67,12 +69,13 @@
   case. Links go both ways, and villages don't relay. Any file is refused for an unknown field.
 - The simulated radio is separate from the network, so only a tower's own silence or empty battery
   puts it out of reach.
-- The outlook goes by the ranking's figures as they're printed. So a battery at 79.6% of its rating,
-  which is shown as 80%, isn't worn.
+- The outlook goes by the ranking's figures as they're printed. So a battery whose Range ends at 79.2%
+  of its rating, which is rounded up to 80%, only "may be worn".
 - The outlook reckons a panel's output as the trials do: rounded down to a milliwatt, and again after
   taking 80% of it. A battery that ends an hour exactly empty is dark for that hour.
 - Batteries are struck off from the end of the list: first those not measured, from the map's last to
-  its first, and then the worn ones, from the longest lasting to the weakest.
+  its first, then those that may be worn, and then the worn ones, each from the longest lasting to the
+  weakest.
 - The outlook lists towers and villages by their hours at worst, most first. Ties keep the map's
   order, and a tower that isn't measured counts as dark for the whole monsoon.
 - A Ctrl-C that comes after the trials, while the outlook is being worked out, gives it 10 s to

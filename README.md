@@ -92,11 +92,12 @@ after Ctrl-C. It changes no trial. In part:
 
     Villages that may be cut off
       Paudwar: 2-19 hours, from 2027-07-03 22:00 at the earliest. At most 0 after replacement.
-      Sinuwa: 0-14 hours, from 2027-07-04 03:00 at the earliest. At most 14 after replacement.
+      Sinuwa: 0-14 hours, from 2027-07-04 03:00 at the earliest. At most 4 after replacement.
 
     Batteries to replace
       Panchase: 38% of its rating. Needed by Nangi, Paudwar.
       Khopra: 54% of its rating. Needed by Paudwar.
+      Chhomrong: may be worn, at 77-100% of its rating. Needed by Sinuwa.
 
 The two counts are the total hours at best and at worst. The outlook assumes that:
 - Every battery is full at the monsoon's first midnight, and wears no further.
@@ -109,11 +110,17 @@ The two counts are the total hours at best and at worst. The outlook assumes tha
   fails, such as a link or an uplink.
 - A new battery holds exactly its rating.
 
-Replacement is judged at worst. The list starts with the batteries under 80% of their rating, in the
-ranking's order, and then those not measured. From its end to its start, each is struck off if leaving
-it as it is would cost no village an hour. So those that remain do as well as replacing them all, and
-each is needed, though a different choice might be shorter. A sound battery is never listed, so a
-village can have hours left after replacement, as Sinuwa does.
+A battery's printed Range is taken as percentages of its rating, with the low end rounded down and the
+high end up. If both are under 80, the battery is worn. If only the low one is, it "may be worn".
+**A sound battery can be listed as "may be worn",** even a new one, since a short trial leaves a wide
+Range.
+
+Replacement is judged at worst. The list starts with the worn batteries, then those that may be worn,
+each in the ranking's order, and then those not measured. From its end to its start, each is struck off
+if leaving it as it is would cost no village an hour. So those that remain do as well as replacing them
+all, and each is needed, though a different choice might be shorter. A village can have hours left
+after replacement, as Sinuwa does: a new battery can run out too, and one whose Range starts at 80% or
+more is never listed.
 
 ## Limits
 - **With less than 80% of the forecast sunshine, a tested battery can still sink below its floor or

@@ -1,6 +1,8 @@
-// A battery's estimate, rounded as the ranking prints it.
+// A battery's estimate, rounded as the ranking prints it, and whether that shows it to be worn.
 import ./battery { Estimate }
 import ./network { Equipment, TowerId }
+
+const worn_below_percent = 80
 
 // The times are in tenths of an hour.
 pub data Figures { tower: TowerId, low: Size, likely: Size, high: Size, percent_of_rating: Int }
@@ -20,4 +22,14 @@ pub fn Figures.new(tower: TowerId, equipment: Equipment, estimate: Estimate) -> 
     high: estimate.at_most.ceil_div(6),
     percent_of_rating: percent.to_int() else panic("a rating is never zero"),
   }
+}
+
+pub type Wear = worn | may_be_worn(low_percent: Int, high_percent: Int) | sound
+
+// Goes by the whole range, since after a short trial the likely figure can be far from the truth.
+pub fn Figures.wear(self, equipment: Equipment) -> Wear {
+  low_percent = @low * equipment.load_watts * 10 / equipment.battery_wh
+  high_percent = (@high * equipment.load_watts * 10).ceil_div(equipment.battery_wh)
+  if low_percent >= worn_below_percent { return :sound }
+  if high_percent < worn_below_percent { :worn } else { :may_be_worn(low_percent, high_percent) }
 }

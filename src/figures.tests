@@ -11,3 +11,17 @@ test "half a percent is rounded up" {
   estimate = Estimate { at_least: likely, likely, at_most: likely }
   expect Figures(0, equipment, estimate).percent_of_rating == percent
 }
+
+// The rating is 50 hours, so a tenth of an hour is 0.2% of it.
+test "wear goes by the printed range, rounded outward to whole percentages" {
+  (low, high, wear) = each(
+    (300, 395, Wear.worn),
+    (300, 396, :may_be_worn(60, 80)),
+    (399, 400, :may_be_worn(79, 80)),
+    (399, 501, :may_be_worn(79, 101)),
+    (400, 400, :sound),
+  )
+
+  figures = Figures { tower: 0, low, likely: low, high, percent_of_rating: low / 5 }
+  expect figures.wear(Equipment { ..usual, battery_wh: 2500 }) == wear
+}

@@ -482,7 +482,7 @@ test "the example in README.md" {
 
     Villages that may be cut off
       Paudwar: 2-19 hours, from 2027-07-03 22:00 at the earliest. At most 0 after replacement.
-      Sinuwa: 0-14 hours, from 2027-07-04 03:00 at the earliest. At most 14 after replacement.
+      Sinuwa: 0-14 hours, from 2027-07-04 03:00 at the earliest. At most 4 after replacement.
       Ghandruk: 0-11 hours, from 2027-07-04 06:00 at the earliest. At most 0 after replacement.
       Nangi: 0-5 hours, from 2027-07-05 02:00 at the earliest. At most 0 after replacement.
       Ghorepani: 0-5 hours, from 2027-07-05 02:00 at the earliest. At most 0 after replacement.
@@ -491,7 +491,8 @@ test "the example in README.md" {
       Panchase: 38% of its rating. Needed by Nangi, Paudwar.
       Khopra: 54% of its rating. Needed by Paudwar.
       Tadapani: 65% of its rating. Needed by Ghorepani.
-      Dhampus: 71% of its rating. Needed by Ghandruk, Ghorepani.
+      Dhampus: 71% of its rating. Needed by Ghandruk, Ghorepani, Sinuwa.
+      Chhomrong: may be worn, at 77-100% of its rating. Needed by Sinuwa.
 
     """
   with_tool(() => {
@@ -707,7 +708,7 @@ test "of the towers that weren't measured, only one that's needed is listed" {
   expect_outlook(map, conditions, monsoon, report)
 }
 
-test "a battery that's printed as 80% of its rating isn't worn" {
+test "a battery whose range straddles 80% of its rating may be worn" {
   map = """
     \{
       "towers": [
@@ -749,10 +750,11 @@ test "a battery that's printed as 80% of its rating isn't worn" {
 
     Villages that may be cut off
       Ghandruk: 23-25 hours, from 2027-08-01 06:00 at the earliest. At most 14 after replacement.
-      Nangi: 22-24 hours, from 2027-08-01 07:00 at the earliest. At most 24 after replacement.
+      Nangi: 22-24 hours, from 2027-08-01 07:00 at the earliest. At most 14 after replacement.
 
     Batteries to replace
-      Dhampus: 79% of its rating. Needed by Ghandruk.
+      Dhampus: may be worn, at 77-81% of its rating. Needed by Ghandruk.
+      Mohare: may be worn, at 78-82% of its rating. Needed by Nangi.
 
     """
   expect_outlook(map, conditions, monsoon, report)

@@ -6,8 +6,6 @@ import ./monsoon { RealBattery, dark_hours, hours_in }
 import ./network { Equipment, Network, TowerId, Village, fewer_down_keeps, towers_with }
 import ./replacement { Plan, Prospects }
 
-const worn_below_percent = 80
-
 // The hours in which a tower would be dark, or a village cut off.
 pub data Outage { at_best: BitSet, at_worst: BitSet }
 
@@ -103,7 +101,7 @@ pub fn Outlook.new(network: Network, monsoon: Forecast, ranked: [Figures]) -> Ou
 
   hours = hours_in(monsoon)
   villages = village_outages(network, towers, hours)
-  candidates = worn_or_unmeasured(ranked, measured)
+  candidates = candidates_in(network, ranked, measured)
   as_is = towers.map(outage => outage.at_worst)
   replaced = List.filled_by(network.towers.size, id => {
     if candidates.has(id) {
@@ -117,14 +115,22 @@ pub fn Outlook.new(network: Network, monsoon: Forecast, ranked: [Figures]) -> Ou
   Outlook { measured, towers, villages, plan }
 }
 
-fn worn_or_unmeasured(ranked: [Figures], measured: [Figures?]) -> List<TowerId> {
-  var towers =
-    ranked.filter(row => row.percent_of_rating < worn_below_percent).map(row => row.tower)
-  for tower, figures in measured {
-    if figures is none { towers.push(tower) }
+// Returns the batteries that might be replaced. The last of them is the first to be struck off.
+fn candidates_in(network: Network, ranked: [Figures], measured: [Figures?]) -> List<TowerId> {
+  var worn = List<TowerId>(), doubtful = List<TowerId>(), unmeasured = List<TowerId>()
+  for row in ranked {
+    match row.wear(network.towers[row.tower].equipment) {
+      :worn => worn.push(row.tower)
+      :may_be_worn(_, _) => doubtful.push(row.tower)
+      :sound => {}
+    }
   }
 
-  towers
+  for tower, figures in measured {
+    if figures is none { unmeasured.push(tower) }
+  }
+
+  worn + doubtful + unmeasured
 }
 
 fn dark_when_new(monsoon: Forecast, equipment: Equipment) -> BitSet {

@@ -104,6 +104,19 @@ fn Scene.model_needing(self, tower: TowerId, new: [TowerId]) -> List<VillageId> 
     .filter(id => without[id].size > with_it[id].size)
 }
 
+// The ranked towers whose Range has this many ends under 80% of the rating. An end that's rounded
+// up is under 80 only if it was at most 79.
+fn Scene.model_with_ends_under_80(self, ends: Int) -> List<TowerId> {
+  @ranked()
+    .filter(row => {
+      Equipment { battery_wh, load_watts, .. } = @sites[row.tower].equipment()
+      is_low_under = row.low * load_watts * 100 < 80 * battery_wh * 10
+      is_high_under = row.high * load_watts * 100 <= 79 * battery_wh * 10
+      [is_low_under, is_high_under].count(is_under => is_under) == ends
+    })
+    .map(row => row.tower)
+}
+
 fn all_towers() -> List<TowerId> { List<TowerId>.filled_by(tower_count, id => id) }
 
 test "the outlook agrees with a slow model" (scene: Scene) {
@@ -116,7 +129,8 @@ test "the outlook agrees with a slow model" (scene: Scene) {
   expect outlook.villages.map(outage => outage.at_best.list()) == scene.model_cut_off(true, [])
   expect outlook.villages.map(outage => outage.at_worst.list()) == scene.model_cut_off(false, [])
 
-  listed = scene.ranked().filter(row => row.percent_of_rating < 80).map(row => row.tower)
+  listed = scene.model_with_ends_under_80(2)
+    + scene.model_with_ends_under_80(1)
     + all_towers().filter(id => not scene.sites[id].battery.is_measured)
   var new = copy listed
   for tower in reverse listed {

@@ -5,7 +5,7 @@ import ./battery { Estimate, Millivolts }
 import ./campaign { Campaign, Event, Obstacle, minutes_between_checks }
 import ./figures { Figures }
 import ./forecast { Forecast, hour }
-import ./network { TowerId, VillageId }
+import ./network { Equipment, TowerId, VillageId }
 import ./outlook { Outage, Outlook }
 import ./replacement { Replacement }
 import ./trial { Ending, Trial }
@@ -108,12 +108,7 @@ pub fn render_outlook(campaign: Campaign, monsoon: Forecast) -> Text {
   })
 
   batteries = outlook.plan.replacements.map((Replacement { tower, needed_by }) => {
-    state = if outlook.measured[tower] is some(figures) {
-      "{figures.percent_of_rating}% of its rating"
-    } else {
-      "not measured, so test it first"
-    }
-
+    state = battery_state(campaign.roster.network.towers[tower].equipment, outlook.measured[tower])
     names = needed_by.map(village => village_name(campaign, village))
     "{tower_name(campaign, tower)}: {state}. Needed by {names.join(", ")}."
   })
@@ -123,6 +118,15 @@ pub fn render_outlook(campaign: Campaign, monsoon: Forecast) -> Text {
     + section("Towers that may go dark", towers)
     + section("Villages that may be cut off", villages)
     + section("Batteries to replace", batteries)
+}
+
+fn battery_state(equipment: Equipment, measured: Figures?) -> Text {
+  figures = measured else return "not measured, so test it first"
+  match figures.wear(equipment) {
+    :worn => "{figures.percent_of_rating}% of its rating"
+    :may_be_worn(low, high) => "may be worn, at {low}-{high}% of its rating"
+    :sound => panic("a battery that's known to be sound isn't listed")
+  }
 }
 
 // Returns the positions of the outages that have any hours at worst. Ties keep their order.

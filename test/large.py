@@ -146,9 +146,13 @@ def after_replacing(towers):
     return cut_off_counts(worst | {t: dark_hours(t, equipment[t]["battery_wh"] * 1000, 80) for t in towers})
 
 
-# The printed counts are right, and the listed batteries do as well as all the worn and unmeasured.
+# The printed counts are right, and the listed batteries do as well as all that may be worn.
 to_replace = re.findall(r"^  (T\d+): .* Needed by V", ahead.stdout, re.M)
-candidates = set(names) - {row[0] for row in rows if int(row[4]) >= 80}
+sound = {tower for tower, _, low, _, _ in rows
+         if int(low.replace(".", "")) * equipment[tower]["load_watts"] >= 8 * equipment[tower]["battery_wh"]}
+candidates = set(names) - sound
+assert all(health[tower] >= 80 for tower in sound)
+assert all(health[tower] < 80 for tower in re.findall(r"^  (T\d+): \d+% of its", ahead.stdout, re.M))
 assert set() < set(to_replace) < candidates
 after = after_replacing(to_replace)
 assert after == after_replacing(candidates)
