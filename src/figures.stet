@@ -26,8 +26,30 @@ pub fn Figures.new(tower: TowerId, equipment: Equipment, estimate: Estimate) -> 
 
 pub type Wear = worn | may_be_worn(low_percent: Int, high_percent: Int) | sound
 
+// A battery that holds this many milliwatt-hours lies in the printed range.
+pub spec fn Figures.allows(self, equipment: Equipment, capacity: Int) -> Bool {
+  load = equipment.load_watts * 1000
+  @low * load <= capacity * 10 <= @high * load
+}
+
+pub spec fn is_really_worn(equipment: Equipment, capacity: Int) -> Bool {
+  capacity < equipment.battery_wh * 800
+}
+
 // Goes by the whole range, since after a short trial the likely figure can be far from the truth.
 pub fn Figures.wear(self, equipment: Equipment) -> Wear {
+  // Rule 14: whatever the battery really holds, what's said of it is true.
+  claim every capacity: Int {
+    if @allows(equipment, capacity) {
+      match result {
+        :worn => is_really_worn(equipment, capacity)
+        :may_be_worn(low, high) =>
+          low * equipment.battery_wh * 10 <= capacity <= high * equipment.battery_wh * 10
+        :sound => not is_really_worn(equipment, capacity)
+      }
+    }
+  }
+
   low_percent = @low * equipment.load_watts * 10 / equipment.battery_wh
   high_percent = (@high * equipment.load_watts * 10).ceil_div(equipment.battery_wh)
   if low_percent >= worn_below_percent { return :sound }

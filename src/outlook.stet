@@ -1,6 +1,6 @@
 // What the monsoon would do to the network, going by the batteries that were measured.
 import bitset { BitSet }
-import ./figures { Figures }
+import ./figures { Figures, is_really_worn }
 import ./forecast { Forecast, trusted_percent }
 import ./monsoon { RealBattery, dark_hours, hours_in }
 import ./network { Equipment, Network, TowerId, Village, fewer_down_keeps, towers_with }
@@ -28,12 +28,9 @@ spec fn could_be(
   equipment: Equipment,
   measured: Figures?,
 ) -> Bool {
-  load = equipment.load_watts * 1000
   real.gets_at_least(monsoon, equipment, 80)
     and real.gets_at_most(monsoon, equipment, 100)
-    and if measured is some(figures) {
-      figures.low * load <= real.capacity * 10 <= figures.high * load
-    }
+    and if measured is some(figures) { figures.allows(equipment, real.capacity) }
 }
 
 spec fn Outage.covers_tower(
@@ -117,6 +114,20 @@ pub fn Outlook.new(network: Network, monsoon: Forecast, ranked: [Figures]) -> Ou
 
 // Returns the batteries that might be replaced. The last of them is the first to be struck off.
 fn candidates_in(network: Network, ranked: [Figures], measured: [Figures?]) -> List<TowerId> {
+  // Rule 14: no battery that could really be worn is passed over.
+  claim every row in ranked {
+    equipment = network.towers[row.tower].equipment
+    every capacity: Int {
+      if row.allows(equipment, capacity) and is_really_worn(equipment, capacity) {
+        result.has(row.tower)
+      }
+    }
+  }
+
+  claim every tower, figures in measured {
+    if figures is none { result.has(tower) }
+  }
+
   var worn = List<TowerId>(), doubtful = List<TowerId>(), unmeasured = List<TowerId>()
   for row in ranked {
     match row.wear(network.towers[row.tower].equipment) {
