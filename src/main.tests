@@ -1181,3 +1181,60 @@ test "a worn battery is listed before one that may be worn, even if it lasts lon
     """
   expect_ahead(map, [90; 8], conditions, [50, 0, 0, 50], report)
 }
+
+fn khopra_and_two(khopra_panel_watts: Int) -> Text {
+  """
+    \{
+      "towers": [
+        \{"name": "Khopra", "uplink": true, "battery_wh": 2400, "load_watts": 50, "panel_watts": {khopra_panel_watts}},
+        \{"name": "Mohare", "uplink": true, "battery_wh": 2400, "load_watts": 50, "panel_watts": 500},
+        \{"name": "Ramche", "uplink": true, "battery_wh": 2400, "load_watts": 50, "panel_watts": 500}
+      ],
+      "links": [],
+      "villages": [
+        \{"name": "Paudwar", "towers": ["Khopra"]},
+        \{"name": "Nangi", "towers": ["Mohare", "Ramche"]}
+      ]
+    }
+    """
+}
+
+test "full trials don't hold back for a short one that the forecast rules out" {
+  report = """
+    Battery endurance, weakest first
+    #  Tower   Hours      Range  Of rating  Trial  Started                   Measured
+    1  Mohare   47.3  46.0-48.8        99%  full   2027-05-10 08:45  5h55m to 25.25 V
+
+    Shortened
+      Mohare: Ended early, with 5h55m measured: the sunshine in the forecast couldn't have made up for any more.
+
+    Skipped
+      Khopra: The forecast never had enough sun for its panel to make up for a trial that day.
+      Ramche: When it was last ready, Nangi couldn't have done without it and the towers then out or silent, such as Mohare.
+
+    Stopped answering, so check these
+      Khopra: No answer for 39h35m in all, first at 2027-05-12 08:30. It was still silent at the end.
+      Mohare: No answer for 7h30m in all, first at 2027-05-13 16:35. It was still silent at the end.
+      Ramche: No answer for 7h30m in all, first at 2027-05-13 16:35. It was still silent at the end.
+
+    """
+  expect_report(khopra_and_two(50), [100, 10, 10, 10], `{}`, report)
+}
+
+test "full trials still hold back for a short one that has enough sun on a later day" {
+  report = """
+    Battery endurance, weakest first
+    #  Tower   Hours      Range  Of rating  Trial  Started                    Measured
+    1  Ramche   46.7  43.7-50.0        97%  full   2027-05-13 11:55   2h30m to 25.45 V
+    2  Mohare   48.0  47.6-48.4       100%  full   2027-05-11 09:45  23h20m to 24.24 V
+
+    Shortened
+      Mohare: Ended early, with 23h20m measured: the sunshine in the forecast couldn't have made up for any more.
+      Ramche: Ended early, with 2h30m measured: the sunshine in the forecast couldn't have made up for any more.
+
+    Skipped
+      Khopra: When enough sun for a trial was last forecast, its battery wasn't full, so check its panel.
+
+    """
+  expect_report(khopra_and_two(150), [50, 100, 50, 50], `{}`, report)
+}
