@@ -53,6 +53,45 @@ test "each short trial earns the next another day, in the first half of the fore
   expect campaign.started().has(2) == (days == 2)
 }
 
+type SmallPanel = Int where 50 <= it <= 250
+
+// T0 and T1 await short trials, and T2 a full one. The present limit is the first day.
+test "a full trial that's ready waits only while the forecast leaves room for a short one" (
+  panels: [SmallPanel; 2],
+  sun_percent: [Percent; 2],
+) {
+  weak = panels.map(panel_watts => Equipment { ..usual, panel_watts })
+  network = equipped(network_of(3, [0, 1, 2], [], [[0], [1]]), [
+    weak[0],
+    weak[1],
+    Equipment { ..usual, panel_watts: 50_000 },
+  ])
+  forecast = forecast_of([max(sun_percent[0], 10), sun_percent[1]])
+  waiting = after_first_night(network, forecast)
+  var is_short_trial_ahead = false
+  for check in reverse 7 * 12..2 * 288 {
+    now = check * 5
+    if weak.any(equipment => forecast.deepest_drain(equipment, now, now + hour) == hour) {
+      is_short_trial_ahead = true
+    }
+
+    if now <= 16 * hour {
+      var campaign = copy waiting
+      campaign.hear(now, [low, low, full])
+      expect campaign.started() == if is_short_trial_ahead { [] } else { [2] }
+    }
+  }
+}
+
+test "the sun that's forecast for a tower holds nothing back once its short trial has started" {
+  no_panel = Equipment { ..usual, panel_watts: 1 }
+  var campaign = sunny_week(equipped(network_of(3, [0, 1, 2], [], [[0], [1]]), [usual, no_panel]))
+  campaign.hear(noon, [full, low, full])
+  campaign.hear(noon + 15, [none, low, full])
+  campaign.hear(noon + 20, [full, low, full])
+  expect campaign.started() == [0, 2]
+}
+
 test "a trial needs an answer, a full battery and enough of the day's sun" {
   var campaign = sunny_week(two_uplinks())
   campaign.hear(noon, [none, low])
