@@ -41,8 +41,10 @@
 - Each chosen tower gets one trial in a run. One that's cut short isn't repeated, and a tower that's
   ready doesn't wait for better weather.
 - Of the towers that are ready at a check, short trials go first, and otherwise it's the map's order.
-- Without `--only`, full trials hold back for short ones until none has started for 24 hours, or half
-  of the forecast has gone. With it they never do, even if it names every tower.
+- Without `--only`, full trials hold back while some tower that awaits a short trial has enough sun
+  forecast to start at this check or a later one. That ends once no short trial has started for 24
+  hours, or half of the forecast has gone, but sun that comes after those limits still counts. With
+  `--only` they never hold back, even if it names every tower.
 - If `--only` has several names that aren't in the map, the message gives the first.
 - A tower that missed the latest check doesn't count as an alternative route when a trial starts.
   After 15 minutes of silence, full trials on the route that a village is left with are ended.

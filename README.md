@@ -58,8 +58,11 @@ hour. So a tower isn't paused until it has answered after an hour of darkness: b
 
 A full trial has a floor of 24.20 V. A tower with no alternative route gets the short trial, which is
 at most an hour, has a floor of 24.80 V, and runs alone. Either way the tower counts as out until it
-reads full again. Endurance is the time from full to 22.80 V at the measured rate, and its range
-allows for the meter's 10 mV steps. NOTES.md has the finer rules.
+reads full again. Full trials hold back for a while to let the short ones go first, but only for a
+tower that still has enough sun forecast to start.
+
+Endurance is the time from full to 22.80 V at the measured rate, and its range allows for the meter's
+10 mV steps. NOTES.md has the finer rules.
 
 ## Testing only some towers
 To test just the towers that a run skipped, or one with a new battery, name each with `--only`:

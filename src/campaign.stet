@@ -2,7 +2,7 @@
 import ./attendance { Attendance }
 import ./battery { Millivolts }
 import ./forecast { Forecast, Minute, day, ends_dark_hour }
-import ./network { Network, TowerId, VillageId }
+import ./network { Equipment, Network, TowerId, VillageId }
 import ./roster { Message, Roster }
 import ./trial { Ending, Kind, Trial, short_trial_minutes }
 
@@ -44,6 +44,10 @@ pub type Campaign {
 
   // For each tower, the villages that have no route without it.
   pub readonly dependents: List<List<VillageId>>,
+
+  // For each tower that needs a short trial, the last check with enough sun for it, if there is
+  // one.
+  last_chances: List<Minute?>,
   progress: List<Progress>,
   last_heard: List<Minute>,
   pub readonly attendance: List<Attendance>,
@@ -76,11 +80,16 @@ pub fn Campaign.new(network: Network, forecast: Forecast, only: Set<TowerId>? = 
   claim result.only == only and result.roster.network == network
   claim every attendance in result.attendance { attendance.missed == 0 }
 
+  dependents = List.filled_by(network.towers.size, tower => network.cut_off([tower]))
   Campaign {
     roster: Roster(network),
     forecast,
     only,
-    dependents: List.filled_by(network.towers.size, tower => network.cut_off([tower])),
+    dependents,
+    last_chances: List<Minute?>.filled_by(network.towers.size, tower => {
+      if dependents[tower].is_empty() { return none }
+      last_sunny_check(forecast, network.towers[tower].equipment)
+    }),
     progress: List<Progress>.filled_by(network.towers.size, tower => {
       if only is some(chosen) and not chosen.has(tower) { :not_chosen } else { :waiting(:no_sun) }
     }),
@@ -223,7 +232,10 @@ fn Campaign.consider(edit self, tower: TowerId, now: Minute, voltage: Millivolts
 fn Campaign.try_start(edit self, tower: TowerId, now: Minute, voltage: Millivolts?) -> Obstacle? {
   proved require @is_chosen(tower)
 
-  if not @has_sun_to_start(tower, now) { return :no_sun }
+  if not has_sun_to_start(@forecast, @roster.network.towers[tower].equipment, now) {
+    return :no_sun
+  }
+
   reading = voltage else return :silent
   if reading < battery.full { return :not_full }
 
@@ -254,18 +266,27 @@ fn Campaign.try_start(edit self, tower: TowerId, now: Minute, voltage: Millivolt
 
 // The battery is only known to last an hour. So the sun has to make up for the first hour before
 // the battery sinks any further, and a short trial leaves it as ready for the night as it was.
-fn Campaign.has_sun_to_start(self, tower: TowerId, now: Minute) -> Bool {
-  equipment = @roster.network.towers[tower].equipment
-  @forecast.deepest_drain(equipment, now, now + short_trial_minutes) == short_trial_minutes
+fn has_sun_to_start(forecast: Forecast, equipment: Equipment, now: Minute) -> Bool {
+  forecast.deepest_drain(equipment, now, now + short_trial_minutes) == short_trial_minutes
+}
+
+fn last_sunny_check(forecast: Forecast, equipment: Equipment) -> Minute? {
+  for check in reverse 0..forecast.end() / minutes_between_checks {
+    at = check * minutes_between_checks
+    if has_sun_to_start(forecast, equipment, at) { return at }
+  }
+
+  none
 }
 
 // A short trial needs the network to itself, so full trials that overlap for days would starve the
-// towers that matter most. Full trials hold back, but not for a tower that never gets ready, and
-// not for more than half of the time. A run for a few chosen towers takes no turns.
+// towers that matter most. Full trials hold back, but not for a tower that the forecast rules out
+// or that never gets ready, and not for more than half of the time. A run for a few chosen towers
+// takes no turns.
 fn Campaign.is_turn_of_short_trials(self, now: Minute) -> Bool {
   @only is none
     and now < min(@last_short_start + day, @forecast.end() / 2)
-    and not @waiting_for(:short).is_empty()
+    and @waiting_for(:short).any(tower => @last_chances[tower] is some(last) and now <= last)
 }
 
 // Names one of the missing towers, on the route that the village would need without this one.
