@@ -1238,3 +1238,62 @@ test "full trials still hold back for a short one that has enough sun on a later
     """
   expect_report(khopra_and_two(150), [50, 100, 50, 50], `{}`, report)
 }
+
+// test/waiting.py times this network at its full size.
+test "a tower that's lost in its short trial holds up all the others" {
+  map = """
+    \{
+      "towers": [
+        \{"name": "T0", "uplink": true, "battery_wh": 2400, "load_watts": 50, "panel_watts": 500},
+        \{"name": "T1", "battery_wh": 2400, "load_watts": 50, "panel_watts": 500},
+        \{"name": "T2", "battery_wh": 2400, "load_watts": 50, "panel_watts": 500},
+        \{"name": "T3", "battery_wh": 2400, "load_watts": 50, "panel_watts": 500},
+        \{"name": "T4", "battery_wh": 2400, "load_watts": 50, "panel_watts": 500},
+        \{"name": "T5", "battery_wh": 2400, "load_watts": 50, "panel_watts": 500}
+      ],
+      "links": [
+        ["T1", "T0"], ["T2", "T1"], ["T2", "T0"], ["T3", "T2"], ["T3", "T1"], ["T3", "T0"],
+        ["T4", "T3"], ["T4", "T2"], ["T4", "T1"], ["T5", "T4"], ["T5", "T3"], ["T5", "T2"]
+      ],
+      "villages": [
+        \{"name": "V0", "towers": ["T0"]},
+        \{"name": "V2", "towers": ["T2", "T3"]},
+        \{"name": "V4", "towers": ["T4", "T5"]}
+      ]
+    }
+    """
+  conditions =
+    `{"silences": [{"tower": "T0", "date": "2027-05-01", "time": "09:30", "minutes": 50000}]}`
+  report = """
+    Battery endurance, weakest first
+    #  Tower  Hours      Range  Of rating  Trial  Started                   Measured
+    1  T0      46.7  35.0-70.0        97%  short  2027-05-01 08:55  0h30m to 25.57 V
+
+    Shortened
+      T0: Short trial only, as there's no other route to V0, V2, V4. Ended early, with 0h30m measured: contact was lost.
+
+    Skipped
+      T1: When it was last ready, V0 couldn't have done without it and the towers then out or silent, such as T0.
+      T2: When it was last ready, V0 couldn't have done without it and the towers then out or silent, such as T0.
+      T3: When it was last ready, V0 couldn't have done without it and the towers then out or silent, such as T0.
+      T4: When it was last ready, V0 couldn't have done without it and the towers then out or silent, such as T0.
+      T5: When it was last ready, V0 couldn't have done without it and the towers then out or silent, such as T0.
+
+    Not seen full again, so check these
+      T0: No pause order lasts past 2027-05-01 09:40.
+
+    Stopped answering, so check these
+      T0: No answer for 710h35m in all, first at 2027-05-01 09:30. For 710h35m of that, it was being tested or recharged. It was still silent at the end.
+
+    """
+  with_tool(() => {
+    write_file("map", map)
+    write_file(
+      "forecast",
+      "\{\"first_day\": \"2027-05-01\", \"sun_percent\": {List.filled(30, 90)}}",
+    )
+    write_file("conditions", conditions)
+    run = run_command("map forecast --conditions conditions")
+    expect run.exit_code == 0 and run.stdout == report
+  })
+}
