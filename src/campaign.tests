@@ -1,5 +1,6 @@
 import ./forecast { Percent, hour }
 import ./network { Equipment, Village }
+import ./report
 import ./samples { after_first_night, equipped, forecast_of, network_of, two_ridges, usual }
 import ./watchdog
 
@@ -428,6 +429,28 @@ fn Campaign.due_to_start(
   starting
 }
 
+// Why a full trial can't join the towers that are out: the first village that it would leave with
+// no route, and the first missing tower on the route that this village would have had otherwise.
+fn Campaign.reason_to_wait(
+  self,
+  tower: TowerId,
+  out: [TowerId],
+  silent: [TowerId],
+  dark: [TowerId],
+) -> Text {
+  within_help = @connections(dark)
+  left = @connections(out + silent + [tower])
+  lost = List<VillageId>
+    .filled_by(left.size, id => id)
+    .find_where(id => within_help[id] and not left[id])
+  village = lost else @connections(out + [tower]).find(false) else panic("it could be spared")
+  missing = if lost is none { copy out } else { out + silent }
+  route = @roster.network.route_to(village, [tower]) else panic("it has an alternative")
+  blocker = route.first_where(other => missing.has(other)) else panic("that route is blocked")
+  "T{tower}: When it was last ready, {@roster.network.villages[village].name} couldn't have done"
+    + " without it and the towers then out or silent, such as T{blocker}."
+}
+
 test "each chosen tower starts at the first check at which it's ready and can be spared" (
   ring: Ring,
   has_spur: [Bool; 2],
@@ -445,6 +468,7 @@ test "each chosen tower starts at the first check at which it's ready and can be
   towers = List<TowerId>.filled_by(6, tower => tower)
   var waiting = towers.filter(tower => not is_left_out[tower]), missed = [0; 6]
   var campaign = sunny_week_for(waiting, Network { ..ring.network(), villages })
+  var reasons = Map<TowerId, Text>()
   campaign.hear(noon - 5, [low; 6])
   for at, answers in checks {
     campaign.hear(noon + at * 5, answers.map(answer => match answer {
@@ -458,13 +482,25 @@ test "each chosen tower starts at the first check at which it's ready and can be
     }
 
     started = campaign.started()
-    expect started == campaign.due_to_start(
-      waiting.filter(tower => answers[tower] is :charged),
-      campaign.roster.out().filter(tower => not started.has(tower)),
-      towers.filter(tower => missed[tower] > 0),
-      towers.filter(tower => missed[tower] >= 3),
-    )
+    ready = waiting.filter(tower => answers[tower] is :charged)
+    already_out = campaign.roster.out().filter(tower => not started.has(tower))
+    silent = towers.filter(tower => missed[tower] > 0)
+    dark = towers.filter(tower => missed[tower] >= 3)
+    expect started == campaign.due_to_start(ready, already_out, silent, dark)
+
+    // The others are explained by the last check at which they were ready, whatever came after it.
+    for tower in ready {
+      if started.has(tower) {
+        _ = reasons.swap_remove(tower)
+      } else if not campaign.connections([tower]).has(false) {
+        ahead = started.filter(other => other < tower or campaign.connections([other]).has(false))
+        reasons[tower] = campaign.reason_to_wait(tower, already_out + ahead, silent, dark)
+      }
+    }
 
     waiting.retain(tower => not started.has(tower))
   }
+
+  _ = campaign.check(noon + 65, [none; 6])  // This ends every trial, without changing a reason.
+  for _, reason in reasons { expect report.render(campaign).contains(reason) }
 }
