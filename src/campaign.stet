@@ -19,7 +19,7 @@ pub type Obstacle =
   | not_full
   | not_heard_at_night
   | gave_way
-  | cuts_off(village: VillageId, missing: TowerId)
+  | cuts_off(village: VillageId, missing: Frozen<List<TowerId>>)  // those then out or silent
   | not_alone(out: TowerId)
 
 // A skipped tower is explained by the latest of the times that it came closest to starting. No
@@ -252,14 +252,14 @@ fn Campaign.try_start(edit self, tower: TowerId, now: Minute, voltage: Millivolt
       missing = @roster.out() + silent
       dark = @silent_for(minutes_until_presumed_dark, now)
       if @roster.network.depending_on(missing + [tower], dark).first() is some(village) {
-        return @blocked(tower, village, missing)
+        return :cuts_off(village, Frozen.of(missing))
       }
     }
   }
 
   // allow(slow-guard): it costs less than the search for routes that comes after it.
   match try @roster.admit(tower, @kind_for(tower), now, reading) {
-    :cuts_off(village) => @blocked(tower, village, @roster.out())
+    :cuts_off(village) => :cuts_off(village, Frozen.of(@roster.out()))
     :not_alone => :not_alone(@roster.trials[0].tower)
   }
 }
@@ -289,12 +289,12 @@ fn Campaign.is_turn_of_short_trials(self, now: Minute) -> Bool {
     and @waiting_for(:short).any(tower => @last_chances[tower] is some(last) and now <= last)
 }
 
-// Names one of the missing towers, on the route that the village would need without this one.
-fn Campaign.blocked(self, tower: TowerId, village: VillageId, missing: [TowerId]) -> Obstacle {
+// Names one of the missing towers, on the route that the village would need without this one. That
+// takes a search, so it's left until the report.
+pub fn Campaign.blocker(self, tower: TowerId, village: VillageId, missing: [TowerId]) -> TowerId {
   route = @roster.network.route_to(village, [tower])
     else panic("a tower that waits for a full trial has an alternative route")
-  blocker = route.first_where(other => missing.has(other)) else panic("every route is blocked")
-  :cuts_off(village, blocker)
+  route.first_where(other => missing.has(other)) else panic("every route is blocked")
 }
 
 // Ends the full trials along a village's remaining route, if its others have gone silent.

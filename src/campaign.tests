@@ -19,13 +19,19 @@ fn Campaign.started(edit self) -> List<TowerId> {
   @take_events().filter(event => event.change is :started(_)).map(event => event.tower)
 }
 
+// Returns the village that kept a tower waiting, and the missing tower that the report would name.
+fn Campaign.blocked_by(self, tower: TowerId) -> (VillageId, TowerId) {
+  :skipped(:cuts_off(village, missing)) = @outcome(tower) else panic("no village needed it")
+  (village, @blocker(tower, village, missing.value))
+}
+
 fn two_uplinks() -> Network { network_of(2, [0, 1], [], [[0, 1]]) }
 
 test "full trials start together until a village would be at risk" {
   var campaign = sunny_week(network_of(4, [0, 2], [(0, 1), (2, 3)], [[1, 3]]))
   campaign.hear(noon, [full; 4])
   expect campaign.started() == [0, 1]
-  expect campaign.outcome(2) == :skipped(:cuts_off(0, 1))
+  expect campaign.blocked_by(2) == (0, 1)
 }
 
 test "a short trial goes first, and alone" {
@@ -129,7 +135,7 @@ test "a skipped tower is explained by the closest that it came" {
   var campaign = sunny_week(two_uplinks())
   campaign.hear(noon, [full, full])
   campaign.hear(noon + 5, [full, none])
-  expect campaign.outcome(1) == :skipped(:cuts_off(0, 0))
+  expect campaign.blocked_by(1) == (0, 0)
 }
 
 test "of two times that it came as close, the later one explains it" {
@@ -137,7 +143,7 @@ test "of two times that it came as close, the later one explains it" {
   campaign.hear(noon, [full, full, full, full, low])
   expect campaign.outcome(2) == :skipped(:gave_way)
   campaign.hear(day + noon, [full, full, full, full, low])
-  expect campaign.outcome(2) is :skipped(:cuts_off(0, _))
+  expect campaign.blocked_by(2) is (0, _)
 }
 
 fn sunny_week_for(only: [TowerId], network: Network) -> Campaign {
@@ -159,7 +165,7 @@ test "only the chosen towers are tested, and the campaign is finished once they'
 test "a tower that isn't chosen is an alternative route, but only while it answers" {
   var campaign = sunny_week_for([0], two_uplinks())
   campaign.hear(noon, [full, none])
-  expect campaign.outcome(0) == :skipped(:cuts_off(0, 1))
+  expect campaign.blocked_by(0) == (0, 1)
 
   campaign.hear(noon + 5, [full, full])
   expect campaign.started() == [0] and campaign.roster.trial_of(0).kind is :full
@@ -182,7 +188,7 @@ test "of the chosen towers that are ready together, a short trial goes first, an
   var campaign = sunny_week_for([0, 4], two_ridges())
   campaign.hear(noon, [full; 5])
   expect campaign.started() == [4]
-  expect campaign.outcome(0) == :skipped(:cuts_off(1, 4))
+  expect campaign.blocked_by(0) == (1, 4)
 }
 
 test "a chosen tower that's ready still waits while its village's other tower is out" {
@@ -192,7 +198,7 @@ test "a chosen tower that's ready still waits while its village's other tower is
 
   campaign.hear(noon + 15, [none, full])
   campaign.hear(noon + 20, [low, full])
-  expect campaign.outcome(1) == :skipped(:cuts_off(0, 0))
+  expect campaign.blocked_by(1) == (0, 0)
 
   campaign.hear(noon + 25, [full, full])
   expect campaign.started() == [1]
@@ -264,7 +270,7 @@ test "a tower that's lost stays out until it's seen full, and then the next one 
 test "a silent tower doesn't count as an alternative route" {
   var campaign = sunny_week(two_uplinks())
   campaign.hear(noon, [full, none])
-  expect campaign.outcome(0) == :skipped(:cuts_off(0, 1))
+  expect campaign.blocked_by(0) == (0, 1)
 }
 
 test "a village that's beyond help doesn't hold up trials elsewhere" {

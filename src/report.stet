@@ -32,7 +32,7 @@ pub fn render(campaign: Campaign) -> Text {
 
     match campaign.outcome(id) {
       :not_chosen => not_chosen.push(tower.name)
-      :skipped(obstacle) => skipped.push("{tower.name}: {skip_reason(campaign, obstacle)}.")
+      :skipped(obstacle) => skipped.push("{tower.name}: {skip_reason(campaign, id, obstacle)}.")
       :tested(trial, is_recharged) => {
         remarks = remarks_on(campaign, trial)
         if not remarks.is_empty() { shortened.push("{tower.name}: {remarks.join(" ")}") }
@@ -204,7 +204,7 @@ fn ending_reason(campaign: Campaign, ending: Ending) -> Text {
   }
 }
 
-fn skip_reason(campaign: Campaign, obstacle: Obstacle) -> Text {
+fn skip_reason(campaign: Campaign, tower: TowerId, obstacle: Obstacle) -> Text {
   if campaign.is_interrupted { return "The command was interrupted before its turn" }
   match obstacle {
     :no_sun => "The forecast never had enough sun for its panel to make up for a trial that day"
@@ -217,7 +217,7 @@ fn skip_reason(campaign: Campaign, obstacle: Obstacle) -> Text {
     :cuts_off(village, missing) =>
       "When it was last ready, {village_name(campaign, village)} couldn't"
         + " have done without it and the towers then out or silent, such as"
-        + " {tower_name(campaign, missing)}"
+        + " {tower_name(campaign, campaign.blocker(tower, village, missing.value))}"
     :not_alone(out) => "It has no alternative route, so it has to be tested alone. When it was last"
       + " ready, {tower_name(campaign, out)} was out"
   }
