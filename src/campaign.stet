@@ -30,6 +30,10 @@ table closeness(obstacle: Obstacle) -> Int {
   :gave_way or :cuts_off(_, _) or :not_alone(_) => 2
 }
 
+// For each tower, what would stop its full trial if it were ready. They're worked out for all the
+// towers at once, when the first is ready, and hold until the check ends or another trial starts.
+type Objections = List<Obstacle?>
+
 type Progress = not_chosen | waiting(Obstacle) | testing | recharging | recharged(Trial)
 
 pub type Outcome = not_chosen | skipped(Obstacle) | tested(trial: Trial, is_recharged: Bool)
@@ -148,10 +152,11 @@ pub fn Campaign.check(edit self, now: Minute, voltages: [Millivolts?]) -> List<M
   for kind in [Kind.short, :full] {
     invariant @roster.extends(staying, now, voltages)
 
+    var objections: Objections? = none
     for tower in @waiting_for(kind) {
       invariant @roster.extends(staying, now, voltages)
 
-      @consider(tower, now, voltages[tower])
+      @consider(tower, now, voltages[tower], edit objections)
     }
   }
 
@@ -214,22 +219,35 @@ fn Campaign.waiting_for(self, kind: Kind) -> List<TowerId> {
   towers
 }
 
-fn Campaign.consider(edit self, tower: TowerId, now: Minute, voltage: Millivolts?) {
+fn Campaign.consider(
+  edit self,
+  tower: TowerId,
+  now: Minute,
+  voltage: Millivolts?,
+  edit objections: Objections?,
+) {
   proved require @is_chosen(tower)
   claim @roster.adds_at_most(old @roster, tower, now, voltage)
 
-  if @try_start(tower, now, voltage) is some(obstacle) {
+  if @try_start(tower, now, voltage, edit objections) is some(obstacle) {
     if @progress[tower] is :waiting(earlier) and closeness(obstacle) >= closeness(earlier) {
       @progress[tower] = :waiting(obstacle)
     }
   } else {
+    objections = none
     @progress[tower] = :testing
     if @kind_for(tower) is :short { @last_short_start = now }
     @events.push(Event { at: now, tower, change: :started(@kind_for(tower)) })
   }
 }
 
-fn Campaign.try_start(edit self, tower: TowerId, now: Minute, voltage: Millivolts?) -> Obstacle? {
+fn Campaign.try_start(
+  edit self,
+  tower: TowerId,
+  now: Minute,
+  voltage: Millivolts?,
+  edit objections: Objections?,
+) -> Obstacle? {
   proved require @is_chosen(tower)
 
   if not has_sun_to_start(@forecast, @roster.network.towers[tower].equipment, now) {
@@ -243,18 +261,8 @@ fn Campaign.try_start(edit self, tower: TowerId, now: Minute, voltage: Millivolt
   if not @heard_at_night.has(tower) { return :not_heard_at_night }
 
   if @kind_for(tower) is :full {
-    if @is_turn_of_short_trials(now) { return :gave_way }
-
-    // A tower that doesn't answer may be dark, so it's no use as an alternative route. But it may
-    // well be working, so only a long silence puts a village beyond help.
-    silent = @silent_for(1, now)
-    if not silent.is_empty() {
-      missing = @roster.out() + silent
-      dark = @silent_for(minutes_until_presumed_dark, now)
-      if @roster.network.depending_on(missing + [tower], dark).first() is some(village) {
-        return :cuts_off(village, Frozen.of(missing))
-      }
-    }
+    if objections is none { objections = @objections(now) }
+    if objections is some(known) and known[tower] is some(obstacle) { return obstacle }
   }
 
   // allow(slow-guard): it costs less than the search for routes that comes after it.
@@ -262,6 +270,28 @@ fn Campaign.try_start(edit self, tower: TowerId, now: Minute, voltage: Millivolt
     :cuts_off(village) => :cuts_off(village, Frozen.of(@roster.out()))
     :not_alone => :not_alone(@roster.trials[0].tower)
   }
+}
+
+fn Campaign.objections(self, now: Minute) -> Objections {
+  if @is_turn_of_short_trials(now) { return Objections.filled(@progress.size, :gave_way) }
+
+  out = @roster.out()
+  beside_out = @villages_at_risk(out, [])
+  silent = @silent_for(1, now)
+  if silent.is_empty() { return beside_out }
+
+  // A tower that doesn't answer may be dark, so it's no use as an alternative route. But it may
+  // well be working, so only a long silence puts a village beyond help.
+  beside_silent = @villages_at_risk(out + silent, @silent_for(minutes_until_presumed_dark, now))
+  Objections.filled_by(@progress.size, tower => beside_silent[tower] else beside_out[tower])
+}
+
+// Objects to each tower that a village couldn't lose along with the missing ones, unless the dark
+// ones alone cut that village off.
+fn Campaign.villages_at_risk(self, missing: [TowerId], dark: [TowerId]) -> Objections {
+  shared = Frozen.of(copy missing)
+  @roster.network.first_depending_on(missing, dark)
+    .map(first => Obstacle.cuts_off(try first, shared))
 }
 
 // The battery is only known to last an hour. So the sun has to make up for the first hour before

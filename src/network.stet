@@ -2,6 +2,7 @@
 part proofs/search, proofs/hours
 
 import bitset { BitSet }
+import graph { Graph }
 
 // Positions in `Network.towers` and `Network.villages`.
 pub type TowerId = Size
@@ -140,6 +141,44 @@ pub fn Network.cut_off(self, down: [TowerId]) -> List<VillageId> {
 pub fn Network.depending_on(self, more: [TowerId], down: [TowerId]) -> List<VillageId> {
   already = Set.of(@cut_off(down))
   @cut_off(down + more).filter(village => not already.has(village))
+}
+
+// For each tower, returns the first village of `depending_on(more + [tower], down)`. A search for
+// each tower would make a large run crawl. But a village needs just the towers that all of its
+// routes pass through, which are its dominators, and one search finds those for every village.
+pub fn Network.first_depending_on(self, more: [TowerId], down: [TowerId]) -> List<VillageId?> {
+  routes = @graph_without(down + more)
+  tree = routes.dominators(routes.node_count - 1).tree
+
+  // allow(slow-guard): it costs less than the search that it comes with.
+  first_needing = tree.first_goal(List.filled_by(@villages.size, id => @towers.size + id))
+
+  // A village that has no route even with the tower isn't in the tree.
+  lost_anyway = @depending_on(more, down).first()
+  List<VillageId?>.filled_by(@towers.size, tower => {
+    village = first_needing[tower] else return lost_anyway
+    min(village, lost_anyway else village)
+  })
+}
+
+// The nodes are the towers, then the villages, and last the internet. Edges lead away from that.
+fn Network.graph_without(self, down: [TowerId]) -> Graph {
+  internet = @towers.size + @villages.size
+  is_down = BitSet.of(down)
+  var edges = List<(Int, Int)>()
+  for id, tower in @towers {
+    if is_down.has(id) { continue }
+    if tower.has_uplink { edges.push((internet, id)) }
+    for link in tower.links {
+      if not is_down.has(link) { edges.push((id, link)) }
+    }
+  }
+
+  for id, village in @villages {
+    for tower in village.towers { edges.push((tower, @towers.size + id)) }
+  }
+
+  Graph.from_edges(internet + 1, edges) else panic("every edge is between two of the nodes")
 }
 
 // Returns a shortest route to the village that avoids these towers, beginning at the village's end.

@@ -53,3 +53,24 @@ test "searching all hours at once agrees with searching each" (
 
   expect network.cut_off_hours(dark, 128).map(hours => hours.list()) == expected
 }
+
+test "asking about all towers at once agrees with asking about each" (
+  uplinks: [OneOfSeven; 2],
+  links: [(OneOfSeven, OneOfSeven); 9],
+  villages: List<List<OneOfSeven>>,
+  down: OneOfSeven?,
+) {
+  network = network_of(
+    7,
+    uplinks.map(tower => tower),
+    links.map(((a, b)) => (a, b)),
+    villages.map(towers => towers.map(tower => tower)),
+  )
+  towers = List<TowerId>.filled_by(7, id => id)
+  already = towers.filter(id => down == id)
+  for mask in 0..128 {
+    more = towers.filter(id => ((mask >> id) & 1) == 1)
+    expect network.first_depending_on(more, already)
+      == towers.map(tower => network.depending_on(more + [tower], already).first())
+  }
+}
