@@ -331,13 +331,16 @@ pub fn Campaign.blocker(self, tower: TowerId, village: VillageId, missing: [Towe
 fn Campaign.stop_needed_trials(edit self, now: Minute) {
   claim @roster.continues(old @roster)
 
+  if not @roster.trials.any(trial => trial.kind is :full and trial.ending is none) { return }
+
   silent = @silent_for(minutes_until_presumed_dark, now)
   if silent.is_empty() { return }
-  for village in @roster.network.depending_on(@roster.out(), silent) {
-    route = @roster.network.route_to(village, silent) else panic("the village is connected")
+  villages = @roster.network.depending_on(@roster.out(), silent)
+  for at, found in @roster.network.routes_to(villages, silent) {
+    route = found else panic("the village is connected")
     for tower in route {
       if @progress[tower] is :testing and @kind_for(tower) is :full {
-        @roster.stop(tower, :needed_by(village))
+        @roster.stop(tower, :needed_by(villages[at]))
       }
     }
   }

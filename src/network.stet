@@ -183,11 +183,18 @@ fn Network.graph_without(self, down: [TowerId]) -> Graph {
 
 // Returns a shortest route to the village that avoids these towers, beginning at the village's end.
 pub fn Network.route_to(self, village: VillageId, down: [TowerId]) -> List<TowerId>? {
+  @routes_to([village], down)[0]
+}
+
+// Does the same for several villages, with one search.
+pub fn Network.routes_to(self, villages: [VillageId], down: [TowerId]) -> List<List<TowerId>?> {
   feeds = @feeds(down)
-  @villages[village].towers
-    .filter(tower => feeds[tower] is not none)
-    .map(tower => route_from(tower, feeds))
-    .min_by(route => route.size)
+  villages.map(village => {
+    @villages[village].towers
+      .filter(tower => feeds[tower] is not none)
+      .map(tower => route_from(tower, feeds))
+      .min_by(route => route.size)
+  })
 }
 
 fn route_from(start: TowerId, feeds: [Feed?]) -> List<TowerId> {

@@ -57,17 +57,20 @@ rng = random.Random(1)
 blips = [silence(rng.choice(T), at, 5) for at in range(0, DAYS * 1440, 5) if rng.random() < 0.7]
 branches = [[T[i], T[rng.randrange(max(i - 30, 0), i)]] for i in range(1, TOWERS)]
 
+# In dull weather T1 never reads full again, and once the ring breaks, half of the villages need it.
+# Meanwhile a huge battery is tested for weeks, so there's always a trial that might have to end.
+broken_ring = network(["T0"], around, pairs, lambda name: 500 if name == "T1" else 3000)
+broken_ring["towers"].append(
+    {"name": "Huge", "uplink": True, "battery_wh": 60000, "load_watts": 50, "panel_watts": 30000})
+ring_breaks = {"silences": [silence(T[TOWERS // 2], 2 * 1440, 50000)], "sun_percent": [90] + [32] * DAYS}
+
 cases = {
     "one lost tower": (ridge, first_is_lost),
     "one ring": (ring, {}),
     # No two checks are alike, so it's no help to remember the last one's answers.
     "a ring with poor radios": (ring, {"silences": blips}),
     "a tree, where most await a short trial": (network(["T0"], branches, rng.sample(pairs, 200)), {}),
-    # In dull weather T1 never reads full again, and half of the villages come to depend on it.
-    "a broken ring, with a tower that stays out": (
-        network(["T0"], around, pairs, lambda name: 500 if name == "T1" else 3000),
-        {"silences": [silence(T[TOWERS // 2], 2 * 1440, 50000)], "sun_percent": [90] + [32] * DAYS},
-    ),
+    "a broken ring, with a tower that stays out": (broken_ring, ring_breaks),
 }
 slow = []
 for name, (map_, conditions) in cases.items():
