@@ -297,7 +297,12 @@ fn Campaign.villages_at_risk(self, missing: [TowerId], dark: [TowerId]) -> Objec
 // The battery is only known to last an hour. So the sun has to make up for the first hour before
 // the battery sinks any further, and a short trial leaves it as ready for the night as it was.
 fn has_sun_to_start(forecast: Forecast, equipment: Equipment, now: Minute) -> Bool {
-  forecast.deepest_drain(equipment, now, now + short_trial_minutes) == short_trial_minutes
+  resume = now + short_trial_minutes
+
+  // Most checks come when the panel can't even carry the load, and there's no need to look further.
+  resume < forecast.end()
+    and forecast.planned_supply(equipment, resume) >= equipment.load_watts * 1000
+    and forecast.deepest_drain(equipment, now, resume) == short_trial_minutes
 }
 
 fn last_sunny_check(forecast: Forecast, equipment: Equipment) -> Minute? {

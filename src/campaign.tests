@@ -131,6 +131,17 @@ test "whether there's enough sun to start depends on the tower's own panel and l
   expect campaign.outcome(poor_tower) == :skipped(:no_sun)
 }
 
+test "there's enough sun to start just when an hour's pause would sink the battery no further" (
+  panel_watts: SmallPanel,
+  sun_percent: [Percent; 2],
+) {
+  (forecast, equipment) = (forecast_of(sun_percent), Equipment { ..usual, panel_watts })
+  for now in 0..=forecast.end() by 5 {
+    expect has_sun_to_start(forecast, equipment, now)
+      == (forecast.deepest_drain(equipment, now, now + hour) == hour)
+  }
+}
+
 test "a skipped tower is explained by the closest that it came" {
   var campaign = sunny_week(two_uplinks())
   campaign.hear(noon, [full, full])

@@ -48,6 +48,13 @@ pub fn Forecast.panel_milliwatts(self, equipment: Equipment, at: Minute) -> Int 
   equipment.panel_watts * clear_day[at % day / hour] * @sun_percent[at / day] / 10
 }
 
+// The part of a panel's output that plans count on.
+pub fn Forecast.planned_supply(self, equipment: Equipment, at: Minute) -> Int {
+  require at < @end()
+
+  @panel_milliwatts(equipment, at) * trusted_percent / 100
+}
+
 // A panel's output in milliwatts, this many hours after the first midnight.
 pub spec fn Forecast.output_in(self, equipment: Equipment, hours: Int) -> Int {
   if hours < 0 { return 0 }
@@ -128,7 +135,7 @@ pub fn Forecast.deepest_drain(self, equipment: Equipment, start: Minute, resume:
     invariant @is_followed(equipment, start, resume, at, owed, deepest)
 
     next = min((at / hour + 1) * hour, deadline)
-    supply = @panel_milliwatts(equipment, at) * trusted_percent / 100
+    supply = @planned_supply(equipment, at)
     proof hour_drains(self, equipment, start, resume, at, next, supply, owed, deepest)
     owed += (load - supply) * (next - at)
     if owed <= 0 {
