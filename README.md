@@ -139,7 +139,8 @@ A tower is "out" while it's being tested or recharged.
 Proved about the network, for any map as it was read:
 - While a full trial is under way or recharging, or more than one tower is out, every village has a
   route that avoids all the towers that are out. That route may pass through a tower that's silent
-  or dark. Allowing for such towers is only tested.
+  or dark. Allowing for such towers is only tested, and so is the quicker search that says which
+  towers have to wait.
 - A tower with no alternative route gets only the short trial, with no other tower out, and none of
   its orders lasts past that trial's hour.
 - The search for villages that would be cut off misses no route, and invents none.
@@ -196,5 +197,15 @@ little as a minute. Given at least 80% of the forecast sun, they check each batt
 it's full again. Silences are tried for every set of towers on generated rings of six, and with
 generated starting times.
 
-A script runs 500 towers, which takes about a second. 3,000 take about 40 s. The outlook for a
-120-day monsoon adds under a second for 500 towers, and about 10 s for 3,000.
+## How long a run takes
+These are for a 30-day forecast, and grow with its length if towers are left waiting.
+
+| Towers | Most are tested | Most wait to the end, as with a lost tower or one long ring |
+|-|-|-|
+| 500 | under 1 s | 1 to 2 s |
+| 1,000 | 1 to 2 s | about 3 s |
+| 3,000 | 4 to 9 s | about 10 s |
+
+The slowest case that was found takes about 7 s for 1,000 towers: a broken ring, while one trial lasts
+for weeks. The outlook for a 120-day monsoon adds under a second for 500 towers, and about 10 s for
+3,000. One script checks a run of 500 towers, and another times five ways of keeping 1,000 waiting.

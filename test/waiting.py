@@ -48,11 +48,6 @@ around = [[T[i], T[i - 1]] for i in range(TOWERS)]
 ring = network(["T0"], around, pairs)
 first_is_lost = {"silences": [silence("T0", 9 * 60 + 30, 50000)]}
 
-# A run that calls every tower for the whole forecast, with none waiting, sets this machine's pace.
-report, pace = run(ridge, first_is_lost, "--only", "T0")
-assert "It was still silent at the end." in report
-limit = 6 * pace
-
 rng = random.Random(1)
 blips = [silence(rng.choice(T), at, 5) for at in range(0, DAYS * 1440, 5) if rng.random() < 0.7]
 branches = [[T[i], T[rng.randrange(max(i - 30, 0), i)]] for i in range(1, TOWERS)]
@@ -74,6 +69,12 @@ cases = {
 }
 slow = []
 for name, (map_, conditions) in cases.items():
+    # A run that calls every tower for the whole forecast, with none waiting, sets the pace. It's
+    # taken afresh each time, as the machine's load changes.
+    report, pace = run(ridge, first_is_lost, "--only", "T0")
+    assert "It was still silent at the end." in report
+    limit = 6 * pace
+
     report, seconds = run(map_, conditions, limit=int(limit) + 2)
     print(f"{name}: {seconds:.1f} s, of {limit:.1f} allowed")
     if seconds > limit:
