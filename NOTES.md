@@ -1,11 +1,7 @@
 # Notes
 
 ## Open questions
-- Is it right that a chosen tower still waits when the network can't spare it? The ticket for `--only`
-  says to start each one "as soon as it's ready". But starting both of a village's towers at once
-  would break rule 1, and starting anything beside a short trial would break rule 2. The ticket names
-  neither rule, so both are kept. The tower starts at the first check at which they allow it, and is
-  listed under Skipped if they never do.
+None.
 
 ## Rules that must always hold
 1. A full trial starts only if every village stays connected without all the towers that are being
@@ -48,8 +44,10 @@
 - If `--only` has several names that aren't in the map, the message gives the first.
 - A tower that missed the latest check doesn't count as an alternative route when a trial starts.
   After 15 minutes of silence, full trials on the route that a village is left with are ended.
-- A village whose routes have all been silent for 15 minutes holds up no trial, even on those routes,
-  though it may be just the radio. Until they have, no full trial starts.
+- While a village's routes are all silent, no full trial starts for the first 15 minutes. After that
+  its silence is ignored, even for trials on those routes, though it may be just the radio. But rule 1
+  still applies, so it holds up every trial while it has no route without the towers that are out. A
+  village's only tower that's lost during its own trial thus stops all the others until it's seen full.
 - A tower that never reads full again stays out for the rest of the run, and the report lists it.
 - A check that Ctrl-C cancels is neither missed nor answered, so "still silent at the end" then goes
   by the check before it.

@@ -27,9 +27,13 @@ That last section has every tower that missed three checks or more in all, in th
 counts as five minutes. Such a tower may have gone dark, or just lost its radio. Its line also says if
 it was still silent at the run's last check.
 
-The simulation runs as fast as it can. To watch it at an hour a second, add `--speed 3600`. Ctrl-C
-tells every paused tower to charge again, and prints the report so far. The exit code is 0 with a
-report, 2 for bad input, and 3 if the report couldn't be written.
+The simulation runs as fast as it can. To watch it at an hour a second, add `--speed 3600`. The exit
+code is 0 with a report, 2 for bad input, and 3 if the report couldn't be written.
+
+Ctrl-C tells every paused tower to charge again, and prints the report so far. The program then ends
+by the signal, which a shell shows as 130. **A log that nobody reads can cost that report:** if the log
+goes to a pipe that has filled, as to a pager left on its first page, the program ends 10 s after Ctrl-C
+without one. Use `--quiet`, or send the log to a file.
 
 ## The files
 All four are JSON, and examples/ has one of each.
@@ -150,6 +154,10 @@ Proved about the network, for any map as it was read:
 
 Checked whenever an order is made: it expires within 15 minutes.
 
+Proved about silences: a tower's count of missed checks starts at 0, goes up by one at each check that
+has no reading from it, and isn't changed by an interruption. That a count of three or more gets it
+into the report, and what its line says, is only tested.
+
 Proved about the batteries:
 - A trial starts only when its tower reads at least 25.60 V, and has answered after an hour of
   darkness. The fall is measured from that reading.
@@ -180,22 +188,28 @@ Proved about the outlook, on the assumptions that its section lists:
   goes for the hours in which each village is cut off.
 - Replacing the listed batteries serves each village just as well as replacing all the candidates.
   Each one is needed, and "Needed by" has exactly the villages that would lose another hour without
-  it. What that choice starts from is only tested: that the candidates are the worn and unmeasured
-  batteries, and each tower's dark hours at worst with its old battery and with a new one.
+  it. Each tower's dark hours that this choice starts from, with its old battery and with a new one,
+  are only tested.
+- If a battery lies in its printed range and is judged worn, it really is under 80% of its rating. If
+  it may be worn, it lies between the two percentages. Every battery that really is under 80%, or
+  wasn't measured, is a candidate. That no other is, unless it may be worn, is only tested, and so is
+  the line between "worn" and "may be worn".
 
 Only tested about the outlook: that it uses the ranking's figures, that the counts are no wider than
 the rules make them, the order of striking off, the printing, and that nothing above it changes.
 Generated networks are checked against a slow model, and against the simulator. Every outlook also
 checks that a new battery is never dark in an hour when the old one isn't.
 
-Also only tested: the three days allowed for a recharge, the order of trials, Ctrl-C, reading the
-files and options, the simulator, and the report, including how it prints an estimate.
+Also only tested: the three days allowed for a recharge, the order of trials and the holding back for
+short ones, Ctrl-C, reading the files and options, the simulator, and the report, including how it
+prints an estimate.
 
 The tests check whole runs minute by minute against a separate model of the rules. They use generated
 maps, weather, equipment and choices of towers, lost or late radio calls, and batteries that last as
 little as a minute. Given at least 80% of the forecast sun, they check each battery's floor until
 it's full again. Silences are tried for every set of towers on generated rings of six, and with
-generated starting times.
+generated starting times. Generated runs also check "Stopped answering" against the simulated towers,
+and the batteries to replace against their real health.
 
 ## How long a run takes
 These are for a 30-day forecast, and grow with its length if towers are left waiting.
