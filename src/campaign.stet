@@ -112,7 +112,7 @@ pub fn Campaign.check(edit self, now: Minute, voltages: [Millivolts?]) -> List<M
       or any earlier in old @roster.trials { trial.continues(earlier) }
   }
 
-  // Rule 6: a tower stays out until it reads full, with all of its orders expired.
+  // Rule 5: a tower stays out until it reads full, with all of its orders expired.
   claim every earlier in old @roster.trials {
     (any trial in @roster.trials { trial.continues(earlier) })
       or now >= earlier.ordered_until
@@ -126,7 +126,7 @@ pub fn Campaign.check(edit self, now: Minute, voltages: [Millivolts?]) -> List<M
       or is_deep_night(now) and tower < voltages.size and voltages[tower] is not none
   }
 
-  // Rule 13: every check that a tower misses is counted, and no other is.
+  // Rule 7: every check that a tower misses is counted, and no other is.
   claim every tower, voltage in voltages {
     @attendance[tower].missed
       == (old @attendance)[tower].missed + if voltage is none { 1 } else { 0 }

@@ -38,7 +38,7 @@ pub spec fn is_really_worn(equipment: Equipment, capacity: Int) -> Bool {
 
 // Goes by the whole range, since after a short trial the likely figure can be far from the truth.
 pub fn Figures.wear(self, equipment: Equipment) -> Wear {
-  // Rule 14: whatever the battery really holds, what's said of it is true.
+  // Rule 9: whatever the battery really holds, what's said of it is true.
   claim every capacity: Int {
     if @allows(equipment, capacity) {
       match result {

@@ -114,7 +114,7 @@ pub fn Outlook.new(network: Network, monsoon: Forecast, ranked: [Figures]) -> Ou
 
 // Returns the batteries that might be replaced. The last of them is the first to be struck off.
 fn candidates_in(network: Network, ranked: [Figures], measured: [Figures?]) -> List<TowerId> {
-  // Rule 14: no battery that could really be worn is passed over.
+  // Rule 9: no battery that could really be worn is passed over.
   claim every row in ranked {
     equipment = network.towers[row.tower].equipment
     every capacity: Int {

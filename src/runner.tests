@@ -245,7 +245,7 @@ type RatedHours = Int where 10 <= it <= 300
 type Load = Int where 10 <= it <= 200
 type NearlyWorn = Int where 50 <= it <= 110
 
-// Rule 14. The monsoon has no sun and outlasts every battery, so any worn one costs its village
+// Rule 9. The monsoon has no sun and outlasts every battery, so any worn one costs its village
 // hours.
 test "a battery that's called worn really is, and one that really is gets listed" (
   rated_hours: RatedHours,

@@ -61,7 +61,8 @@ spec fn Trial.floor_microvolts(self) -> Int {
   if @kind is :full { 24_200_000 } else { 24_800_000 }
 }
 
-// Rule 4: even if this order runs to its expiry, the battery is still at or above its floor.
+// Rule 4, during the pause: even if this order runs to its expiry, the battery is still at or above
+// its floor.
 pub spec fn Trial.keeps_floor(self, order: PauseOrder, reading: Int) -> Bool {
   every truth: Truth {
     if @could_have(truth, order.issued, reading) {
@@ -70,8 +71,8 @@ pub spec fn Trial.keeps_floor(self, order: PauseOrder, reading: Int) -> Bool {
   }
 }
 
-// Rule 5: even if this order runs to its expiry, the forecast refills the battery before the tower
-// goes dark. After a renewal, it stays at or above its floor all that time.
+// Rule 4, after the pause: even if this order runs to its expiry, the forecast refills the battery
+// before the tower goes dark. After a renewal, it stays at or above its floor all that time.
 pub spec fn Trial.keeps_running(
   self,
   order: PauseOrder,
