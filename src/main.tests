@@ -1,5 +1,77 @@
-// These tests run the real main on a simulated machine.
+// Runs the real main on a simulated machine, for the tests in end_to_end/, which has a file for
+// each subject.
+import json { Json }
 import server/scenarios { CommandResult, run_command, write_file }
+import ./end_to_end/maps { MapFile }
+
+// What a run's files say. The lists of numbers are each day's sunshine.
+pub data Inputs {
+  map: MapFile,
+  forecast: List<Int>,
+  first_day: Text = "2027-05-10",
+  health: List<(Text, Int)> = [],
+  silences: List<Silence> = [],
+  real_sun: List<Int> = [],
+  monsoon: List<Int> = [],  // If it's empty, no outlook is asked for.
+  monsoon_first_day: Text = "2027-07-01",
+}
+
+pub data Silence { tower: Text, date: Text = "2027-05-10", time: Text, minutes: Int }
+
+data ForecastFile { first_day: Text, sun_percent: List<Int> }
+
+data ConditionsFile {
+  health_percent: Map<Text, Int>,
+  silences: List<Silence>,
+  sun_percent: List<Int>,
+}
+
+ForecastFile is Json
+ConditionsFile is Json
+
+pub fn with_files(files: [(Str, [u8])], scene: fn()) {
+  scenarios.run(main, autostart: false, files: files, scene)
+}
+
+// Plays the scene on a machine that has the files "map", "forecast", "conditions" and "monsoon".
+pub fn with_inputs(inputs: Inputs, scene: fn()) {
+  map = json.encode(inputs.map)
+  forecast = json.encode(ForecastFile { first_day: inputs.first_day, sun_percent: inputs.forecast })
+  conditions = json.encode(ConditionsFile {
+    health_percent: Map.of_pairs(inputs.health),
+    silences: inputs.silences,
+    sun_percent: inputs.real_sun,
+  })
+
+  monsoon =
+    json.encode(ForecastFile { first_day: inputs.monsoon_first_day, sun_percent: inputs.monsoon })
+  with_files(
+    [("map", map), ("forecast", forecast), ("conditions", conditions), ("monsoon", monsoon)],
+    scene,
+  )
+}
+
+// Runs the command on all of the inputs, with any further options.
+pub fn run_on(inputs: Inputs, options: Str = "") -> CommandResult {
+  monsoon = if inputs.monsoon.is_empty() { "" } else { "--monsoon monsoon" }
+  var run = CommandResult {}
+  with_inputs(inputs, () => {
+    run = run_command("map forecast --conditions conditions {monsoon} {options}")
+  })
+
+  run
+}
+
+// Returns what a run prints, and expects it to succeed.
+pub fn report_on(inputs: Inputs, options: Str = "") -> Text {
+  run = run_on(inputs, options)
+  expect run.exit_code == 0
+  run.stdout
+}
+
+pub fn refused(message: Str) -> CommandResult {
+  CommandResult { exit_code: 2, stderr: "battery-trials: {message}\n" }
+}
 
 const one_tower = """
   \{
@@ -85,10 +157,6 @@ test "the speed changes how long a run takes, and nothing else" {
     expect 9s < Clock.monotonic() - start < 10s  // The tower is full again at 09:30.
     expect run_command("map forecast --speed 0").exit_code == 2
   })
-}
-
-fn refused(message: Str) -> CommandResult {
-  CommandResult { exit_code: 2, stderr: "battery-trials: {message}\n" }
 }
 
 test "bad input is refused with the file's name, before any trial" {
@@ -292,72 +360,6 @@ fn two_towers(ramche_wh: Int) -> Text {
     """
 }
 
-test "on bright days, full trials end on their first afternoon" {
-  conditions = `{"health_percent": {"Mohare": 45, "Ramche": 70}}`
-  report = """
-    Battery endurance, weakest first
-    #  Tower   Hours      Range  Of rating  Trial  Started                   Measured
-    1  Mohare   21.7  21.4-22.1        45%  full   2027-05-10 08:55  5h40m to 24.87 V
-    2  Ramche   33.5  32.8-34.3        70%  full   2027-05-11 09:55  5h45m to 25.12 V
-
-    Shortened
-      Mohare: Ended early, with 5h40m measured: the battery needed the rest of its charge to last until the sun returned.
-      Ramche: Ended early, with 5h45m measured: the battery needed the rest of its charge to last until the sun returned.
-
-    """
-  expect_report(two_towers(2400), [90; 6], conditions, report)
-}
-
-test "a weak battery reaches its floor by day, while a strong one is tested into the night" {
-  conditions = `{"health_percent": {"Mohare": 100, "Ramche": 10}}`
-  report = """
-    Battery endurance, weakest first
-    #  Tower   Hours      Range  Of rating  Trial  Started                    Measured
-    1  Ramche    4.8    4.7-4.9        10%  full   2027-05-10 08:30   2h10m to 24.34 V
-    2  Mohare   47.7  46.9-48.4        99%  full   2027-05-10 11:00  11h55m to 24.90 V
-
-    Shortened
-      Mohare: Ended early, with 11h55m measured: Nangi came to depend on it when another tower went silent.
-
-    Stopped answering, so check these
-      Ramche: No answer for 10h30m in all, first at 2027-05-10 04:50.
-
-    """
-  expect_report(two_towers(2400), [100; 6], conditions, report)
-}
-
-test "a strong battery is tested through one night, and stopped before a second" {
-  conditions = `{"health_percent": {"Mohare": 125}}`
-  report = """
-    Battery endurance, weakest first
-    #  Tower   Hours      Range  Of rating  Trial  Started                    Measured
-    1  Ramche   59.8  59.3-60.3       100%  full   2027-05-12 11:05  26h55m to 24.34 V
-    2  Mohare   60.0  59.5-60.5       125%  full   2027-05-10 08:45  28h55m to 24.25 V
-
-    Shortened
-      Mohare: Ended early, with 28h55m measured: the battery needed the rest of its charge to last until the sun returned.
-      Ramche: Ended early, with 26h55m measured: the battery needed the rest of its charge to last until the sun returned.
-
-    """
-  expect_report(two_towers(3000), [100; 7], conditions, report)
-}
-
-test "a dull day in the forecast keeps a trial from running into the night before it" {
-  conditions = `{"health_percent": {"Mohare": 100, "Ramche": 80}}`
-  report = """
-    Battery endurance, weakest first
-    #  Tower   Hours      Range  Of rating  Trial  Started                   Measured
-    1  Ramche   37.9  37.0-38.8        79%  full   2027-05-12 11:05  6h05m to 25.15 V
-    2  Mohare   48.1  46.6-49.6       100%  full   2027-05-10 08:55  5h40m to 25.27 V
-
-    Shortened
-      Mohare: Ended early, with 5h40m measured: the battery needed the rest of its charge to last until the sun returned.
-      Ramche: Ended early, with 6h05m measured: the battery needed the rest of its charge to last until the sun returned.
-
-    """
-  expect_report(two_towers(2400), [90, 20, 90, 90, 90, 90], conditions, report)
-}
-
 test "a trial whose tower goes silent for the night ends with its order" {
   conditions = """
     \{
@@ -380,55 +382,6 @@ test "a trial whose tower goes silent for the night ends with its order" {
 
     """
   expect_report(two_towers(2400), [90; 6], conditions, report)
-}
-
-test "a storm that wasn't forecast finds the tested battery full" {
-  conditions = `{"health_percent": {"Mohare": 70, "Ramche": 45}, "sun_percent": [90, 15]}`
-  report = """
-    Battery endurance, weakest first
-    #  Tower   Hours      Range  Of rating  Trial  Started                   Measured
-    1  Ramche   21.7  21.2-22.3        45%  full   2027-05-12 11:50  3h20m to 25.17 V
-    2  Mohare   33.7  33.0-34.4        70%  full   2027-05-10 08:55  6h30m to 25.06 V
-
-    Shortened
-      Mohare: Ended early, with 6h30m measured: the battery needed the rest of its charge to last until the sun returned.
-      Ramche: Ended early, with 3h20m measured: the battery needed the rest of its charge to last until the sun returned.
-
-    Stopped answering, so check these
-      Ramche: No answer for 4h10m in all, first at 2027-05-12 02:55.
-
-    """
-  expect_report(two_towers(2400), [90; 6], conditions, report)
-}
-
-test "a short trial runs its hour, and a battery that's too weak to pause is skipped" {
-  map = """
-    \{
-      "towers": [
-        \{"name": "Khopra", "uplink": true, "battery_wh": 1800, "load_watts": 35, "panel_watts": 350},
-        \{"name": "Beni", "uplink": true, "battery_wh": 400, "load_watts": 50, "panel_watts": 500}
-      ],
-      "links": [],
-      "villages": [\{"name": "Paudwar", "towers": ["Khopra"]}, \{"name": "Nangi", "towers": ["Beni"]}]
-    }
-    """
-  conditions = `{"health_percent": {"Khopra": 54, "Beni": 1}}`
-  report = """
-    Battery endurance, weakest first
-    #  Tower   Hours      Range  Of rating  Trial  Started                   Measured
-    1  Khopra   28.0  25.4-31.2        54%  short  2027-05-10 08:55  1h00m to 25.50 V
-
-    Shortened
-      Khopra: Short trial only, as there's no other route to Paudwar.
-
-    Skipped
-      Beni: When enough sun for a trial was last forecast, it hadn't yet answered after an hour of darkness. Its battery may be too weak to pause, so check it.
-
-    Stopped answering, so check these
-      Beni: No answer for 26h30m in all, first at 2027-05-10 00:05. It was still silent at the end.
-
-    """
-  expect_report(map, [90; 2], conditions, report)
 }
 
 const example_map: [u8] = embed "../examples/map.json"
