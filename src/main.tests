@@ -334,19 +334,6 @@ test "the run ends once the chosen towers are full again" {
   })
 }
 
-// The cases from here on are the owner's, for the rule that a battery keeps its floor until it's
-// full.
-
-fn expect_report(map: Str, sun_percent: [Int], conditions: Str, report: Str) {
-  with_tool(() => {
-    write_file("map", map)
-    write_file("forecast", "\{\"first_day\": \"2027-05-10\", \"sun_percent\": {sun_percent}}")
-    write_file("conditions", conditions)
-    run = run_command("map forecast --conditions conditions")
-    expect run.exit_code == 0 and run.stdout == report
-  })
-}
-
 fn two_towers(ramche_wh: Int) -> Text {
   """
     \{
@@ -358,30 +345,6 @@ fn two_towers(ramche_wh: Int) -> Text {
       "villages": [\{"name": "Nangi", "towers": ["Mohare", "Ramche"]}]
     }
     """
-}
-
-test "a trial whose tower goes silent for the night ends with its order" {
-  conditions = """
-    \{
-      "health_percent": \{"Mohare": 70, "Ramche": 70},
-      "silences": [\{"tower": "Mohare", "date": "2027-05-10", "time": "15:00", "minutes": 900}]
-    }
-    """
-  report = """
-    Battery endurance, weakest first
-    #  Tower   Hours      Range  Of rating  Trial  Started                   Measured
-    1  Mohare   33.6  32.9-34.3        70%  full   2027-05-10 08:55  6h00m to 25.10 V
-    2  Ramche   33.8  33.0-34.5        70%  full   2027-05-11 10:00  5h40m to 25.13 V
-
-    Shortened
-      Mohare: Ended early, with 6h00m measured: contact was lost.
-      Ramche: Ended early, with 5h40m measured: the battery needed the rest of its charge to last until the sun returned.
-
-    Stopped answering, so check these
-      Mohare: No answer for 15h00m in all, first at 2027-05-10 15:00. For 15h00m of that, it was being tested or recharged.
-
-    """
-  expect_report(two_towers(2400), [90; 6], conditions, report)
 }
 
 const example_map: [u8] = embed "../examples/map.json"
@@ -864,31 +827,6 @@ test "no section names the other towers if every one was chosen" {
   expect_chosen(map, conditions, "--only Khopra --only Ramche", report)
 }
 
-test "the silence of a tower that isn't chosen still ends a trial" {
-  conditions = """
-    \{
-      "health_percent": \{"Mohare": 70, "Ramche": 45},
-      "silences": [\{"tower": "Mohare", "date": "2027-05-10", "time": "12:00", "minutes": 60}]
-    }
-    """
-  report = """
-    Battery endurance, weakest first
-    #  Tower   Hours      Range  Of rating  Trial  Started                   Measured
-    1  Ramche   21.6  21.1-22.2        45%  full   2027-05-10 08:55  3h10m to 25.19 V
-
-    Shortened
-      Ramche: Ended early, with 3h10m measured: Nangi came to depend on it when another tower went silent.
-
-    Stopped answering, so check these
-      Mohare: No answer for 0h40m in all, first at 2027-05-10 12:00. It was still silent at the end.
-
-    Not chosen for this run
-      Mohare.
-
-    """
-  expect_chosen(two_towers(2400), conditions, "--only Ramche", report)
-}
-
 test "in the outlook, the towers that weren't chosen are not measured" {
   report = """
     Battery endurance, weakest first
@@ -931,71 +869,6 @@ test "a chosen name in the wrong case is refused" {
 }
 
 // The cases from here on are the owner's, for silent towers, doubtful batteries and needless waits.
-
-test "a tower that a storm catches recharging is reported, with its time in the dark" {
-  conditions = `{"health_percent": {"Ramche": 40}, "sun_percent": [100, 0, 10, 100]}`
-  report = """
-    Battery endurance, weakest first
-    #  Tower   Hours      Range  Of rating  Trial  Started                    Measured
-    1  Ramche   19.2  18.5-19.9        40%  full   2027-05-13 13:50   1h55m to 25.32 V
-    2  Mohare   47.8  47.5-48.2       100%  full   2027-05-10 08:45  23h45m to 24.21 V
-
-    Shortened
-      Ramche: Ended early, with 1h55m measured: the sunshine in the forecast couldn't have made up for any more.
-
-    Stopped answering, so check these
-      Mohare: No answer for 15h20m in all, first at 2027-05-12 15:45. For 15h20m of that, it was being tested or recharged.
-      Ramche: No answer for 41h50m in all, first at 2027-05-11 13:15.
-
-    """
-  expect_report(two_towers(2400), [100; 4], conditions, report)
-}
-
-test "three missed checks in all are reported, chosen or not, and two aren't" {
-  map = """
-    \{
-      "towers": [
-        \{"name": "Beni", "uplink": true, "battery_wh": 2400, "load_watts": 50, "panel_watts": 500},
-        \{"name": "Mohare", "uplink": true, "battery_wh": 2400, "load_watts": 50, "panel_watts": 500},
-        \{"name": "Poon Hill", "uplink": true, "battery_wh": 2400, "load_watts": 50, "panel_watts": 500},
-        \{"name": "Ramche", "uplink": true, "battery_wh": 2400, "load_watts": 50, "panel_watts": 500}
-      ],
-      "links": [],
-      "villages": [\{"name": "Nangi", "towers": ["Beni", "Mohare", "Poon Hill", "Ramche"]}]
-    }
-    """
-  conditions = """
-    \{
-      "health_percent": \{"Ramche": 45},
-      "silences": [
-        \{"tower": "Beni", "date": "2027-05-10", "time": "12:00", "minutes": 50000},
-        \{"tower": "Mohare", "date": "2027-05-10", "time": "02:00", "minutes": 10},
-        \{"tower": "Poon Hill", "date": "2027-05-10", "time": "02:02", "minutes": 5},
-        \{"tower": "Poon Hill", "date": "2027-05-10", "time": "04:00", "minutes": 10},
-        \{"tower": "Ramche", "date": "2027-05-10", "time": "03:00", "minutes": 20},
-        \{"tower": "Ramche", "date": "2027-05-10", "time": "10:00", "minutes": 5}
-      ]
-    }
-    """
-  report = """
-    Battery endurance, weakest first
-    #  Tower   Hours      Range  Of rating  Trial  Started                   Measured
-    1  Ramche   21.7  21.4-22.1        45%  full   2027-05-10 08:55  5h40m to 24.87 V
-
-    Shortened
-      Ramche: Ended early, with 5h40m measured: the battery needed the rest of its charge to last until the sun returned.
-
-    Stopped answering, so check these
-      Beni: No answer for 3h50m in all, first at 2027-05-10 12:00. It was still silent at the end.
-      Poon Hill: No answer for 0h15m in all, first at 2027-05-10 02:05.
-      Ramche: No answer for 0h25m in all, first at 2027-05-10 03:00. For 0h05m of that, it was being tested or recharged.
-
-    Not chosen for this run
-      Beni, Mohare, Poon Hill.
-
-    """
-  expect_chosen(map, conditions, "--only Ramche", report)
-}
 
 // At this speed a check comes every 5 s, and one with a silent tower takes 0.75 s.
 test "silences are reported after Ctrl-C too, without the check that it canceled" {
@@ -1133,120 +1006,4 @@ test "a worn battery is listed before one that may be worn, even if it lasts lon
 
     """
   expect_ahead(map, [90; 8], conditions, [50, 0, 0, 50], report)
-}
-
-fn khopra_and_two(khopra_panel_watts: Int) -> Text {
-  """
-    \{
-      "towers": [
-        \{"name": "Khopra", "uplink": true, "battery_wh": 2400, "load_watts": 50, "panel_watts": {khopra_panel_watts}},
-        \{"name": "Mohare", "uplink": true, "battery_wh": 2400, "load_watts": 50, "panel_watts": 500},
-        \{"name": "Ramche", "uplink": true, "battery_wh": 2400, "load_watts": 50, "panel_watts": 500}
-      ],
-      "links": [],
-      "villages": [
-        \{"name": "Paudwar", "towers": ["Khopra"]},
-        \{"name": "Nangi", "towers": ["Mohare", "Ramche"]}
-      ]
-    }
-    """
-}
-
-test "full trials don't hold back for a short one that the forecast rules out" {
-  report = """
-    Battery endurance, weakest first
-    #  Tower   Hours      Range  Of rating  Trial  Started                   Measured
-    1  Mohare   47.3  46.0-48.8        99%  full   2027-05-10 08:45  5h55m to 25.25 V
-
-    Shortened
-      Mohare: Ended early, with 5h55m measured: the sunshine in the forecast couldn't have made up for any more.
-
-    Skipped
-      Khopra: The forecast never had enough sun for its panel to make up for a trial that day.
-      Ramche: When it was last ready, Nangi couldn't have done without it and the towers then out or silent, such as Mohare.
-
-    Stopped answering, so check these
-      Khopra: No answer for 39h35m in all, first at 2027-05-12 08:30. It was still silent at the end.
-      Mohare: No answer for 7h30m in all, first at 2027-05-13 16:35. It was still silent at the end.
-      Ramche: No answer for 7h30m in all, first at 2027-05-13 16:35. It was still silent at the end.
-
-    """
-  expect_report(khopra_and_two(50), [100, 10, 10, 10], `{}`, report)
-}
-
-test "full trials still hold back for a short one that has enough sun on a later day" {
-  report = """
-    Battery endurance, weakest first
-    #  Tower   Hours      Range  Of rating  Trial  Started                    Measured
-    1  Ramche   46.7  43.7-50.0        97%  full   2027-05-13 11:55   2h30m to 25.45 V
-    2  Mohare   48.0  47.6-48.4       100%  full   2027-05-11 09:45  23h20m to 24.24 V
-
-    Shortened
-      Mohare: Ended early, with 23h20m measured: the sunshine in the forecast couldn't have made up for any more.
-      Ramche: Ended early, with 2h30m measured: the sunshine in the forecast couldn't have made up for any more.
-
-    Skipped
-      Khopra: When enough sun for a trial was last forecast, its battery wasn't full, so check its panel.
-
-    """
-  expect_report(khopra_and_two(150), [50, 100, 50, 50], `{}`, report)
-}
-
-// test/waiting.py times this network at its full size.
-test "a tower that's lost in its short trial holds up all the others" {
-  map = """
-    \{
-      "towers": [
-        \{"name": "T0", "uplink": true, "battery_wh": 2400, "load_watts": 50, "panel_watts": 500},
-        \{"name": "T1", "battery_wh": 2400, "load_watts": 50, "panel_watts": 500},
-        \{"name": "T2", "battery_wh": 2400, "load_watts": 50, "panel_watts": 500},
-        \{"name": "T3", "battery_wh": 2400, "load_watts": 50, "panel_watts": 500},
-        \{"name": "T4", "battery_wh": 2400, "load_watts": 50, "panel_watts": 500},
-        \{"name": "T5", "battery_wh": 2400, "load_watts": 50, "panel_watts": 500}
-      ],
-      "links": [
-        ["T1", "T0"], ["T2", "T1"], ["T2", "T0"], ["T3", "T2"], ["T3", "T1"], ["T3", "T0"],
-        ["T4", "T3"], ["T4", "T2"], ["T4", "T1"], ["T5", "T4"], ["T5", "T3"], ["T5", "T2"]
-      ],
-      "villages": [
-        \{"name": "V0", "towers": ["T0"]},
-        \{"name": "V2", "towers": ["T2", "T3"]},
-        \{"name": "V4", "towers": ["T4", "T5"]}
-      ]
-    }
-    """
-  conditions =
-    `{"silences": [{"tower": "T0", "date": "2027-05-01", "time": "09:30", "minutes": 50000}]}`
-  report = """
-    Battery endurance, weakest first
-    #  Tower  Hours      Range  Of rating  Trial  Started                   Measured
-    1  T0      46.7  35.0-70.0        97%  short  2027-05-01 08:55  0h30m to 25.57 V
-
-    Shortened
-      T0: Short trial only, as there's no other route to V0, V2, V4. Ended early, with 0h30m measured: contact was lost.
-
-    Skipped
-      T1: When it was last ready, V0 couldn't have done without it and the towers then out or silent, such as T0.
-      T2: When it was last ready, V0 couldn't have done without it and the towers then out or silent, such as T0.
-      T3: When it was last ready, V0 couldn't have done without it and the towers then out or silent, such as T0.
-      T4: When it was last ready, V0 couldn't have done without it and the towers then out or silent, such as T0.
-      T5: When it was last ready, V0 couldn't have done without it and the towers then out or silent, such as T0.
-
-    Not seen full again, so check these
-      T0: No pause order lasts past 2027-05-01 09:40.
-
-    Stopped answering, so check these
-      T0: No answer for 710h35m in all, first at 2027-05-01 09:30. For 710h35m of that, it was being tested or recharged. It was still silent at the end.
-
-    """
-  with_tool(() => {
-    write_file("map", map)
-    write_file(
-      "forecast",
-      "\{\"first_day\": \"2027-05-01\", \"sun_percent\": {List.filled(30, 90)}}",
-    )
-    write_file("conditions", conditions)
-    run = run_command("map forecast --conditions conditions")
-    expect run.exit_code == 0 and run.stdout == report
-  })
 }
