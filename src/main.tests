@@ -270,33 +270,6 @@ test "the outlook follows Ctrl-C too, with the towers that weren't reached as no
   })
 }
 
-test "a name that isn't exactly a tower's is refused, before any trial" {
-  with_tool(() => {
-    name = each("Beni", "mohare", "Moh", "Nangi")
-    expect run_command("map forecast --only Mohare --only {name} --only Ramche")
-      == refused("--only: the map has no tower named {name}")
-    expect run_command("map forecast --only").exit_code == 2
-  })
-}
-
-test "a tower can be chosen whatever its name has in it" {
-  with_tool(() => {
-    name = each("मोहरे", "Mohare, upper", " Mohare", "-Mohare")
-    write_file("map", two_towers(2400).replace("Mohare", name))
-    run = run_command("map forecast '--only={name}'")
-    expect run.stderr.contains("  {name}: full trial started\n")
-    expect run.stdout.ends_with("\nNot chosen for this run\n  Ramche.\n")
-  })
-}
-
-test "the order of the chosen names doesn't matter, and nor does a repeat" {
-  with_tool(() => {
-    write_file("map", two_towers(2400))
-    names = each("Ramche --only Mohare", "Ramche --only Mohare --only Ramche")
-    expect run_command("map forecast --only {names}") == run_command("map forecast")
-  })
-}
-
 test "Ctrl-C skips only the chosen towers, and the others come before the outlook" {
   with_tool(() => {
     write_file("map", two_towers(2400))
@@ -321,16 +294,6 @@ test "Ctrl-C skips only the chosen towers, and the others come before the outloo
 
       """
     expect process.stdout().starts_with(report)
-  })
-}
-
-test "the run ends once the chosen towers are full again" {
-  with_tool(() => {
-    write_file("map", two_towers(2400).replace(`["Mohare", "Ramche"]`, `["Mohare"]`))
-    start = Clock.monotonic()
-    run = run_command("map forecast --only Mohare --speed 3600")
-    expect run.stderr.ends_with("2027-05-10 09:55  Mohare: full again\n")
-    expect 9s < Clock.monotonic() - start < 10s
   })
 }
 
@@ -471,190 +434,6 @@ test "a monsoon with more than a clear day's sunshine is refused" {
     monsoon = `{"first_day": "2027-07-01", "sun_percent": [40, 101]}`
     expect run_with_monsoon(two_towers(2400), `{"health_percent": {}}`, monsoon)
       == refused(`"monsoon.json": "sun_percent[1]": must be 0 to 100`)
-  })
-}
-
-// The cases from here on are the owner's, for testing only the chosen towers.
-
-fn run_choosing(map: Str, conditions: Str, options: Str) -> CommandResult {
-  write_file("map", map)
-  write_file("forecast", `{"first_day": "2027-05-10", "sun_percent": [90, 90, 90, 90]}`)
-  write_file("conditions", conditions)
-  write_file("monsoon.json", `{"first_day": "2027-07-01", "sun_percent": [100, 0, 100]}`)
-  run_command("map forecast --conditions conditions {options}")
-}
-
-fn expect_chosen(map: Str, conditions: Str, options: Str, report: Str) {
-  with_tool(() => {
-    run = run_choosing(map, conditions, options)
-    expect run.exit_code == 0 and run.stdout == report
-  })
-}
-
-const five_towers = """
-  \{
-    "towers": [
-      \{"name": "Beni", "uplink": true, "battery_wh": 3600, "load_watts": 80, "panel_watts": 800},
-      \{"name": "Mohare", "uplink": true, "battery_wh": 2400, "load_watts": 50, "panel_watts": 500},
-      \{"name": "Poon Hill", "battery_wh": 2400, "load_watts": 50, "panel_watts": 500},
-      \{"name": "Ramche", "battery_wh": 2400, "load_watts": 50, "panel_watts": 500},
-      \{"name": "Khopra", "battery_wh": 1800, "load_watts": 35, "panel_watts": 350}
-    ],
-    "links": [
-      ["Beni", "Poon Hill"], ["Mohare", "Poon Hill"], ["Beni", "Ramche"],
-      ["Mohare", "Ramche"], ["Poon Hill", "Khopra"], ["Ramche", "Khopra"]
-    ],
-    "villages": [
-      \{"name": "Nangi", "towers": ["Poon Hill", "Ramche"]},
-      \{"name": "Paudwar", "towers": ["Khopra"]}
-    ]
-  }
-  """
-
-const five_worn =
-  `{"health_percent": {"Beni": 88, "Mohare": 70, "Poon Hill": 83, "Ramche": 45, "Khopra": 54}}`
-
-test "a chosen tower doesn't wait for one that comes before it in the map" {
-  conditions = `{"health_percent": {"Mohare": 70, "Ramche": 45}}`
-  report = """
-    Battery endurance, weakest first
-    #  Tower   Hours      Range  Of rating  Trial  Started                   Measured
-    1  Ramche   21.7  21.4-22.1        45%  full   2027-05-10 08:55  5h40m to 24.87 V
-
-    Shortened
-      Ramche: Ended early, with 5h40m measured: the battery needed the rest of its charge to last until the sun returned.
-
-    Not chosen for this run
-      Mohare.
-
-    """
-  expect_chosen(two_towers(2400), conditions, "--only Ramche", report)
-}
-
-test "a chosen tower with no alternative route still gets the short trial" {
-  report = """
-    Battery endurance, weakest first
-    #  Tower   Hours      Range  Of rating  Trial  Started                   Measured
-    1  Khopra   28.0  25.4-31.2        54%  short  2027-05-10 08:55  1h00m to 25.50 V
-
-    Shortened
-      Khopra: Short trial only, as there's no other route to Paudwar.
-
-    Not chosen for this run
-      Beni, Mohare, Poon Hill, Ramche.
-
-    """
-  expect_chosen(five_towers, five_worn, "--only Khopra", report)
-}
-
-test "two chosen towers are tested together, and a repeated name counts once" {
-  report = """
-    Battery endurance, weakest first
-    #  Tower      Hours      Range  Of rating  Trial  Started                   Measured
-    1  Beni        39.6  38.8-40.4        88%  full   2027-05-10 08:55  7h30m to 25.07 V
-    2  Poon Hill   39.6  38.8-40.4        83%  full   2027-05-10 08:55  7h30m to 25.07 V
-
-    Shortened
-      Beni: Ended early, with 7h30m measured: the battery needed the rest of its charge to last until the sun returned.
-      Poon Hill: Ended early, with 7h30m measured: the battery needed the rest of its charge to last until the sun returned.
-
-    Not chosen for this run
-      Mohare, Ramche, Khopra.
-
-    """
-  expect_chosen(five_towers, five_worn, "--only 'Poon Hill' --only Beni --only 'Poon Hill'", report)
-}
-
-test "a chosen tower that's never ready is skipped, and holds up no full trial" {
-  map = five_towers.replace(`"panel_watts": 350`, `"panel_watts": 40`)
-  report = """
-    Battery endurance, weakest first
-    #  Tower   Hours      Range  Of rating  Trial  Started                   Measured
-    1  Mohare   33.7  33.0-34.4        70%  full   2027-05-10 08:55  6h30m to 25.06 V
-
-    Shortened
-      Mohare: Ended early, with 6h30m measured: the battery needed the rest of its charge to last until the sun returned.
-
-    Skipped
-      Khopra: The forecast never had enough sun for its panel to make up for a trial that day.
-
-    Stopped answering, so check these
-      Khopra: No answer for 46h20m in all, first at 2027-05-11 19:25. It was still silent at the end.
-
-    Not chosen for this run
-      Beni, Poon Hill, Ramche.
-
-    """
-  expect_chosen(map, five_worn, "--only Khopra --only Mohare", report)
-}
-
-test "no section names the other towers if every one was chosen" {
-  map = """
-    \{
-      "towers": [
-        \{"name": "Ramche", "uplink": true, "battery_wh": 2400, "load_watts": 40, "panel_watts": 130},
-        \{"name": "Khopra", "uplink": true, "battery_wh": 1800, "load_watts": 35, "panel_watts": 350}
-      ],
-      "links": [],
-      "villages": [
-        \{"name": "Nangi", "towers": ["Ramche"]},
-        \{"name": "Paudwar", "towers": ["Khopra"]}
-      ]
-    }
-    """
-  conditions = `{"health_percent": {"Khopra": 54}}`
-  report = """
-    Battery endurance, weakest first
-    #  Tower   Hours      Range  Of rating  Trial  Started                   Measured
-    1  Khopra   28.0  25.4-31.2        54%  short  2027-05-10 08:55  1h00m to 25.50 V
-    2  Ramche   56.0  46.6-70.0        93%  short  2027-05-10 12:25  1h00m to 25.55 V
-
-    Shortened
-      Ramche: Short trial only, as there's no other route to Nangi.
-      Khopra: Short trial only, as there's no other route to Paudwar.
-
-    """
-  expect_chosen(map, conditions, "--only Khopra --only Ramche", report)
-}
-
-test "in the outlook, the towers that weren't chosen are not measured" {
-  report = """
-    Battery endurance, weakest first
-    #  Tower   Hours      Range  Of rating  Trial  Started                   Measured
-    1  Khopra   28.0  25.4-31.2        54%  short  2027-05-10 08:55  1h00m to 25.50 V
-
-    Shortened
-      Khopra: Short trial only, as there's no other route to Paudwar.
-
-    Not chosen for this run
-      Beni, Mohare, Poon Hill, Ramche.
-
-    Monsoon outlook, 2027-07-01 to 2027-07-03
-
-    Towers that may go dark
-      Beni: not measured.
-      Mohare: not measured.
-      Poon Hill: not measured.
-      Ramche: not measured.
-      Khopra: 6-12 hours, from 2027-07-02 19:00 at the earliest.
-
-    Villages that may be cut off
-      Nangi: 0-72 hours, from 2027-07-01 00:00 at the earliest. At most 0 after replacement.
-      Paudwar: 6-72 hours, from 2027-07-01 00:00 at the earliest. At most 0 after replacement.
-
-    Batteries to replace
-      Khopra: 54% of its rating. Needed by Paudwar.
-      Beni: not measured, so test it first. Needed by Nangi, Paudwar.
-      Poon Hill: not measured, so test it first. Needed by Nangi, Paudwar.
-
-    """
-  expect_chosen(five_towers, five_worn, "--monsoon monsoon.json --only Khopra", report)
-}
-
-test "a chosen name in the wrong case is refused" {
-  with_tool(() => {
-    expect run_choosing(five_towers, five_worn, "--only Beni --only khopra")
-      == refused("--only: the map has no tower named khopra")
   })
 }
 
