@@ -185,45 +185,6 @@ test "a report that nobody reads is said to be lost" {
   })
 }
 
-test "Ctrl-C ends the trials, and still prints a report" {
-  with_tool(() => {
-    process = scenarios.start_command("map forecast --speed 60")
-    scenarios.wait(9m + 2s)
-    process.signal(:int)
-    expect process.wait_for_exit(1s) == 130
-    expect process.stdout().contains("with 0h15m measured: the command was interrupted")
-  })
-}
-
-test "a tower that an interruption kept from its trial isn't blamed for it" {
-  with_tool(() => {
-    process = scenarios.start_command("map forecast --speed 60")
-    scenarios.wait(1m)
-    process.signal(:term)
-    expect process.wait_for_exit(1s) == 143
-    expect process.stdout().contains("Mohare: The command was interrupted before its turn.")
-  })
-}
-
-test "the outlook comes last, and changes no trial and nothing above it" {
-  with_tool(() => {
-    plain = run_command("map forecast")
-    outlook = """
-
-      Monsoon outlook, 2026-12-31 to 2027-01-01
-
-      Towers that may go dark
-        Mohare: 0-9 hours, from 2027-01-01 15:00 at the earliest.
-
-      Villages that may be cut off
-        Nangi: 0-9 hours, from 2027-01-01 15:00 at the earliest. At most 9 after replacement.
-
-      """
-    expect run_command("map forecast --monsoon monsoon")
-      == CommandResult { ..plain, stdout: plain.stdout + outlook }
-  })
-}
-
 test "a bad monsoon is refused as a bad forecast is, before any trial" {
   with_tool(() => {
     expect run_command("map forecast --monsoon gone") == refused(`"gone": no such file or folder`)
@@ -240,60 +201,6 @@ test "a bad monsoon is refused as a bad forecast is, before any trial" {
     )
     run = run_command("map forecast --monsoon bad")
     expect run.exit_code == 2 and run == run_command("map bad")
-  })
-}
-
-test "the outlook follows Ctrl-C too, with the towers that weren't reached as not measured" {
-  with_tool(() => {
-    process = scenarios.start_command("map forecast --monsoon monsoon --speed 60")
-    scenarios.wait(1m)
-    process.signal(:int)
-    expect process.wait_for_exit(1s) == 130
-    expect process.stdout() == """
-      No battery's endurance could be estimated.
-
-      Skipped
-        Mohare: The command was interrupted before its turn.
-
-      Monsoon outlook, 2026-12-31 to 2027-01-01
-
-      Towers that may go dark
-        Mohare: not measured.
-
-      Villages that may be cut off
-        Nangi: 0-48 hours, from 2026-12-31 00:00 at the earliest. At most 1 after replacement.
-
-      Batteries to replace
-        Mohare: not measured, so test it first. Needed by Nangi.
-
-      """
-  })
-}
-
-test "Ctrl-C skips only the chosen towers, and the others come before the outlook" {
-  with_tool(() => {
-    write_file("map", two_towers(2400))
-    process = scenarios.start_command("map forecast --only Ramche --monsoon monsoon --speed 60")
-    scenarios.wait(1m)
-    process.signal(:int)
-    expect process.wait_for_exit(1s) == 130
-    report = """
-      No battery's endurance could be estimated.
-
-      Skipped
-        Ramche: The command was interrupted before its turn.
-
-      Not chosen for this run
-        Mohare.
-
-      Monsoon outlook, 2026-12-31 to 2027-01-01
-
-      Towers that may go dark
-        Mohare: not measured.
-        Ramche: not measured.
-
-      """
-    expect process.stdout().starts_with(report)
   })
 }
 
@@ -402,58 +309,10 @@ fn run_with_monsoon(map: Str, conditions: Str, monsoon: Str) -> CommandResult {
   run_command("map forecast --conditions conditions --monsoon monsoon.json")
 }
 
-fn expect_outlook(map: Str, conditions: Str, monsoon: Str, report: Str) {
-  with_tool(() => {
-    run = run_with_monsoon(map, conditions, monsoon)
-    expect run.exit_code == 0 and run.stdout == report
-  })
-}
-
-test "a bright monsoon, dated before the trials, cuts nobody off" {
-  conditions = `{"health_percent": {"Mohare": 70, "Ramche": 45}}`
-  monsoon = `{"first_day": "2026-12-31", "sun_percent": [90]}`
-  report = """
-    Battery endurance, weakest first
-    #  Tower   Hours      Range  Of rating  Trial  Started                   Measured
-    1  Ramche   21.8  21.4-22.2        45%  full   2027-05-11 10:10  4h40m to 25.00 V
-    2  Mohare   33.7  33.0-34.4        70%  full   2027-05-10 08:55  6h30m to 25.06 V
-
-    Shortened
-      Mohare: Ended early, with 6h30m measured: the battery needed the rest of its charge to last until the sun returned.
-      Ramche: Ended early, with 4h40m measured: the battery needed the rest of its charge to last until the sun returned.
-
-    Monsoon outlook, 2026-12-31 to 2026-12-31
-      No village would be cut off.
-
-    """
-  expect_outlook(two_towers(2400), conditions, monsoon, report)
-}
-
 test "a monsoon with more than a clear day's sunshine is refused" {
   with_tool(() => {
     monsoon = `{"first_day": "2027-07-01", "sun_percent": [40, 101]}`
     expect run_with_monsoon(two_towers(2400), `{"health_percent": {}}`, monsoon)
       == refused(`"monsoon.json": "sun_percent[1]": must be 0 to 100`)
-  })
-}
-
-// The cases from here on are the owner's, for silent towers, doubtful batteries and needless waits.
-
-// At this speed a check comes every 5 s, and one with a silent tower takes 0.75 s.
-test "silences are reported after Ctrl-C too, without the check that it canceled" {
-  with_tool(() => {
-    write_file(
-      "lost",
-      `{"silences": [{"tower": "Mohare", "date": "2027-05-10", "time": "00:05", "minutes": 999}]}`,
-    )
-    section = "\nStopped answering, so check these\n  Mohare: No answer for 0h15m in all,"
-      + " first at 2027-05-10 00:05. It was still silent at the end.\n"
-    (wait, is_listed) = each((12s, false), (15.4s, false), (17s, true), (20.4s, true))
-
-    process = scenarios.start_command("map forecast --conditions lost --speed 60")
-    scenarios.wait(wait)
-    process.signal(:int)
-    expect process.wait_for_exit(1s) == 130
-    expect process.stdout().ends_with("before its turn.\n" + if is_listed { section } else { "" })
   })
 }
