@@ -1,7 +1,7 @@
 // How long trials go on, and how the report ranks and explains them.
-import server/scenarios
-import ../main { Inputs, report_on }
-import ./maps { MapFile, serving, two_towers, uplink, village }
+import server/scenarios { CommandResult }
+import ../main { Inputs, report_on, run_on }
+import ./maps { MapFile, one_tower, serving, two_towers, uplink, village }
 
 with scenarios
 
@@ -127,4 +127,19 @@ test "a short trial runs its hour, and a battery that's too weak to pause is ski
       Beni: No answer for 26h30m in all, first at 2027-05-10 00:05. It was still silent at the end.
 
     """
+}
+
+test "a battery that can't last an hour isn't paused, and the report says so" {
+  report = """
+    No battery's endurance could be estimated.
+
+    Skipped
+      Mohare: When enough sun for a trial was last forecast, it hadn't yet answered after an hour of darkness. Its battery may be too weak to pause, so check it.
+
+    Stopped answering, so check these
+      Mohare: No answer for 12h10m in all, first at 2027-05-10 00:30. It was still silent at the end.
+
+    """
+  expect run_on(Inputs { map: one_tower(), forecast: [100], health: [("Mohare", 1)] })
+    == CommandResult { stdout: report }
 }
