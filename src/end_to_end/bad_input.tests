@@ -2,7 +2,7 @@
 import json
 import server/scenarios { run_command, write_file }
 import ../main { Inputs, refused, run_on, with_inputs }
-import ./maps { one_tower, relay, serving, two_towers }
+import ./maps { MapFile, one_tower, relay, serving, two_towers, uplink, village }
 
 with scenarios
 
@@ -22,6 +22,26 @@ test "bad input is refused with the file's name, before any trial" {
     expect run_command("map forecast --conditions bad")
       == refused(`"bad": the map has no tower named Beni`)
   })
+}
+
+test "a map with two names that differ only in case is refused" {
+  map = MapFile {
+    towers: [uplink("Mohare"), uplink("mohare")],
+    villages: [village("Nangi", ["Mohare"])],
+  }
+
+  expect run_on(Inputs { map, forecast: [90] }) == refused(`"map": two towers are named mohare`)
+}
+
+test "a map is refused if a village's towers are linked only to each other" {
+  map = MapFile {
+    towers: [uplink("Mohare"), relay("Ramche"), relay("Khopra")],
+    links: [("Ramche", "Khopra")],
+    villages: [village("Nangi", ["Mohare", "Ramche"]), village("Paudwar", ["Khopra"])],
+  }
+
+  expect run_on(Inputs { map, forecast: [90] })
+    == refused(`"map": the village Paudwar has no route to an uplink`)
 }
 
 test "a bad monsoon is refused as a bad forecast is, before any trial" {

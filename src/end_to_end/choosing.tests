@@ -91,6 +91,29 @@ test "a chosen tower doesn't wait for one that comes before it in the map" {
     """
 }
 
+test "two chosen towers that back each other up take turns, in the map's order" {
+  map = MapFile {
+    towers: [uplink("Mohare"), uplink("Ramche"), uplink("Khopra")],
+    villages: [village("Nangi", ["Mohare", "Ramche"]), village("Paudwar", ["Khopra"])],
+  }
+
+  inputs = Inputs { map, forecast: [90; 4], health: [("Mohare", 70), ("Ramche", 45)] }
+  expect report_on(inputs, "--only Ramche --only Mohare") == """
+    Battery endurance, weakest first
+    #  Tower   Hours      Range  Of rating  Trial  Started                   Measured
+    1  Ramche   21.8  21.4-22.2        45%  full   2027-05-11 10:10  4h40m to 25.00 V
+    2  Mohare   33.7  33.0-34.4        70%  full   2027-05-10 08:55  6h30m to 25.06 V
+
+    Shortened
+      Mohare: Ended early, with 6h30m measured: the battery needed the rest of its charge to last until the sun returned.
+      Ramche: Ended early, with 4h40m measured: the battery needed the rest of its charge to last until the sun returned.
+
+    Not chosen for this run
+      Khopra.
+
+    """
+}
+
 test "a chosen tower with no alternative route still gets the short trial" {
   inputs = Inputs { map: five_towers(), forecast: [90; 4], health: five_worn }
   expect report_on(inputs, "--only Khopra") == """

@@ -306,3 +306,36 @@ test "a worn battery is listed before one that may be worn, even if it lasts lon
 
     """
 }
+
+test "a battery whose trial showed no clear fall is listed as not measured" {
+  map = MapFile {
+    towers: [uplink("Beni", battery_wh: 12_000, load_watts: 20, panel_watts: 400), relay("Khopra")],
+    links: [("Beni", "Khopra")],
+    villages: [village("Paudwar", ["Khopra"])],
+  }
+
+  inputs = Inputs { map, forecast: [90; 2], health: [("Khopra", 50)], monsoon: [60, 0, 70] }
+  expect report_on(inputs) == """
+    Battery endurance, weakest first
+    #  Tower   Hours      Range  Of rating  Trial  Started                   Measured
+    1  Khopra   23.3  21.5-25.5        49%  short  2027-05-10 08:55  1h00m to 25.48 V
+
+    Shortened
+      Beni: Short trial only, as there's no other route to Paudwar. It isn't ranked, since no clear fall in voltage was measured.
+      Khopra: Short trial only, as there's no other route to Paudwar.
+
+    Monsoon outlook, 2027-07-01 to 2027-07-03
+
+    Towers that may go dark
+      Beni: not measured.
+      Khopra: 12-17 hours, from 2027-07-02 14:00 at the earliest.
+
+    Villages that may be cut off
+      Paudwar: 12-72 hours, from 2027-07-01 00:00 at the earliest. At most 0 after replacement.
+
+    Batteries to replace
+      Khopra: 49% of its rating. Needed by Paudwar.
+      Beni: not measured, so test it first. Needed by Paudwar.
+
+    """
+}

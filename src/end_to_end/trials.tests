@@ -143,3 +143,24 @@ test "a battery that can't last an hour isn't paused, and the report says so" {
   expect run_on(Inputs { map: one_tower(), forecast: [100], health: [("Mohare", 1)] })
     == CommandResult { stdout: report }
 }
+
+test "a failing battery ends its short trial before the next order could pass the floor" {
+  inputs = Inputs {
+    map: serving("Paudwar", [uplink("Khopra")]),
+    forecast: [100],
+    health: [("Khopra", 5)],
+  }
+
+  expect report_on(inputs) == """
+    Battery endurance, weakest first
+    #  Tower   Hours    Range  Of rating  Trial  Started                   Measured
+    1  Khopra    2.4  2.3-2.5         5%  short  2027-05-10 08:00  0h30m to 25.02 V
+
+    Shortened
+      Khopra: Short trial only, as there's no other route to Paudwar. Ended early, with 0h30m measured: the voltage came down to the safe floor.
+
+    Stopped answering, so check these
+      Khopra: No answer for 4h40m in all, first at 2027-05-10 02:25.
+
+    """
+}

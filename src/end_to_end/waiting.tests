@@ -53,6 +53,92 @@ test "full trials still hold back for a short one that has enough sun on a later
     """
 }
 
+test "full trials hold back for a short one whose tower is silent until the sun has gone" {
+  inputs = Inputs {
+    map: khopra_and_two(),
+    forecast: [100, 0],
+    silences: [Silence { tower: "Khopra", time: "07:00", minutes: 600 }],
+  }
+
+  expect report_on(inputs) == """
+    No battery's endurance could be estimated.
+
+    Skipped
+      Khopra: When enough sun for a trial was last forecast, it didn't answer.
+      Mohare: When it was last ready, towers with no alternative route were going first.
+      Ramche: When it was last ready, towers with no alternative route were going first.
+
+    Stopped answering, so check these
+      Khopra: No answer for 10h00m in all, first at 2027-05-10 07:00.
+
+    """
+}
+
+test "while a village's towers are all silent, no full trial starts for the first 15 minutes" {
+  map = MapFile {
+    towers: [uplink("Mohare"), uplink("Ramche"), uplink("Dhampus"), uplink("Tadapani")],
+    villages: [
+      village("Nangi", ["Mohare", "Ramche"]),
+      village("Ghandruk", ["Dhampus", "Tadapani"]),
+    ],
+  }
+
+  silences = [
+    Silence { tower: "Dhampus", time: "08:55", minutes: 60 },
+    Silence { tower: "Tadapani", time: "08:55", minutes: 60 },
+  ]
+  inputs = Inputs { map, forecast: [90], silences }
+  expect report_on(inputs) == """
+    Battery endurance, weakest first
+    #  Tower    Hours      Range  Of rating  Trial  Started                   Measured
+    1  Mohare    48.1  46.6-49.7       100%  full   2027-05-10 09:05  5h30m to 25.28 V
+    2  Dhampus   48.3  46.6-50.2       101%  full   2027-05-10 09:55  4h50m to 25.32 V
+
+    Shortened
+      Mohare: Ended early, with 5h30m measured: the sunshine in the forecast couldn't have made up for any more.
+      Dhampus: Ended early, with 4h50m measured: the sunshine in the forecast couldn't have made up for any more.
+
+    Skipped
+      Ramche: When it was last ready, Nangi couldn't have done without it and the towers then out or silent, such as Mohare.
+      Tadapani: When it was last ready, Ghandruk couldn't have done without it and the towers then out or silent, such as Dhampus.
+
+    Stopped answering, so check these
+      Dhampus: No answer for 1h00m in all, first at 2027-05-10 08:55.
+      Tadapani: No answer for 1h00m in all, first at 2027-05-10 08:55.
+
+    """
+}
+
+test "a short trial waits for a tower that was lost just after its first order" {
+  map = MapFile {
+    towers: [uplink("Khopra"), uplink("Chhomrong")],
+    villages: [village("Paudwar", ["Khopra"]), village("Sinuwa", ["Chhomrong"])],
+  }
+
+  inputs = Inputs {
+    map,
+    forecast: [90; 2],
+    silences: [Silence { tower: "Khopra", time: "08:56", minutes: 5000 }],
+  }
+
+  expect report_on(inputs, "--quiet") == """
+    No battery's endurance could be estimated.
+
+    Shortened
+      Khopra: Short trial only, as there's no other route to Paudwar. Ended early, with nothing measured: contact was lost. It isn't ranked, since no clear fall in voltage was measured.
+
+    Skipped
+      Chhomrong: It has no alternative route, so it has to be tested alone. When it was last ready, Khopra was out.
+
+    Not seen full again, so check these
+      Khopra: No pause order lasts past 2027-05-10 09:10.
+
+    Stopped answering, so check these
+      Khopra: No answer for 39h05m in all, first at 2027-05-10 09:00. For 39h05m of that, it was being tested or recharged. It was still silent at the end.
+
+    """
+}
+
 // test/waiting.py times this network at its full size.
 test "a tower that's lost in its short trial holds up all the others" {
   map = MapFile {
