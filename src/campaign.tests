@@ -1,19 +1,14 @@
 import ./forecast { Percent, hour }
 import ./network { Equipment, Village }
 import ./report
-import ./samples { after_first_night, equipped, forecast_of, network_of, two_ridges, usual }
+import ./samples {
+  after_first_night, all_towers, equipped, forecast_of, hear, network_of, noon, sunny_week,
+  two_ridges, usual,
+}
 import ./watchdog
 
-const noon = 12 * hour
 const full: Millivolts? = 25_600
 const low: Millivolts? = 25_000
-
-fn sunny_week(network: Network) -> Campaign { after_first_night(network, forecast_of([100; 7])) }
-
-// Makes a check in which every order is acknowledged.
-fn Campaign.hear(edit self, now: Minute, voltages: [Millivolts?]) {
-  for message in @check(now, voltages) { @confirm(message) }
-}
 
 fn Campaign.started(edit self) -> List<TowerId> {
   @take_events().filter(event => event.change is :started(_)).map(event => event.tower)
@@ -29,22 +24,22 @@ fn two_uplinks() -> Network { network_of(2, [0, 1], [], [[0, 1]]) }
 
 test "full trials start together until a village would be at risk" {
   var campaign = sunny_week(network_of(4, [0, 2], [(0, 1), (2, 3)], [[1, 3]]))
-  campaign.hear(noon, [full; 4])
+  hear(edit campaign, noon, [full; 4])
   expect campaign.started() == [0, 1]
   expect campaign.blocked_by(2) == (0, 1)
 }
 
 test "a short trial goes first, and alone" {
   var campaign = sunny_week(two_ridges())
-  campaign.hear(noon, [full; 5])
+  hear(edit campaign, noon, [full; 5])
   expect campaign.take_events() == [Event { at: noon, tower: 4, change: :started(:short) }]
 }
 
 test "full trials hold back for a short one that isn't ready, but only for a day" {
   var campaign = sunny_week(two_ridges())
-  campaign.hear(noon, [full, full, full, full, low])
+  hear(edit campaign, noon, [full, full, full, full, low])
   expect campaign.outcome(0) == :skipped(:gave_way)
-  campaign.hear(day + noon, [full, full, full, full, low])
+  hear(edit campaign, day + noon, [full, full, full, full, low])
   expect campaign.started() == [0, 1]
 }
 
@@ -52,11 +47,11 @@ test "each short trial earns the next another day, in the first half of the fore
   days = each(2, 7)
   network = network_of(3, [0, 1, 2], [], [[0], [1]])
   var campaign = after_first_night(network, forecast_of(List<Percent>.filled(days, 100)))
-  campaign.hear(noon, [full, low, full])
-  campaign.hear(noon + 15, [none, low, full])
+  hear(edit campaign, noon, [full, low, full])
+  hear(edit campaign, noon + 15, [none, low, full])
   expect campaign.started() == [0]
 
-  campaign.hear(day + noon - 5, [full, low, full])
+  hear(edit campaign, day + noon - 5, [full, low, full])
   expect campaign.started().has(2) == (days == 2)
 }
 
@@ -84,7 +79,7 @@ test "a full trial that's ready waits only while the forecast leaves room for a 
 
     if now <= 16 * hour {
       var campaign = copy waiting
-      campaign.hear(now, [low, low, full])
+      hear(edit campaign, now, [low, low, full])
       expect campaign.started() == if is_short_trial_ahead { [] } else { [2] }
     }
   }
@@ -93,19 +88,19 @@ test "a full trial that's ready waits only while the forecast leaves room for a 
 test "the sun that's forecast for a tower holds nothing back once its short trial has started" {
   no_panel = Equipment { ..usual, panel_watts: 1 }
   var campaign = sunny_week(equipped(network_of(3, [0, 1, 2], [], [[0], [1]]), [usual, no_panel]))
-  campaign.hear(noon, [full, low, full])
-  campaign.hear(noon + 15, [none, low, full])
-  campaign.hear(noon + 20, [full, low, full])
+  hear(edit campaign, noon, [full, low, full])
+  hear(edit campaign, noon + 15, [none, low, full])
+  hear(edit campaign, noon + 20, [full, low, full])
   expect campaign.started() == [0, 2]
 }
 
 test "a trial needs an answer, a full battery and enough of the day's sun" {
   var campaign = sunny_week(two_uplinks())
-  campaign.hear(noon, [none, low])
+  hear(edit campaign, noon, [none, low])
   expect campaign.outcome(0) == :skipped(:silent) and campaign.outcome(1) == :skipped(:not_full)
 
   campaign = sunny_week(two_uplinks())
-  campaign.hear(16 * hour, [full, low])
+  hear(edit campaign, 16 * hour, [full, low])
   expect campaign.outcome(0) == :skipped(:no_sun)
 }
 
@@ -113,8 +108,8 @@ test "a trial needs its own tower to have answered after an hour of darkness" {
   heard = each(0..(day + noon) / 5) * 5
   tower = each(0, 1)
   var campaign = Campaign(two_uplinks(), forecast_of([100; 7]))
-  campaign.hear(heard, List.filled_by(2, other => if other == tower { low } else { none }))
-  campaign.hear(day + noon, [full, full])
+  hear(edit campaign, heard, List.filled_by(2, other => if other == tower { low } else { none }))
+  hear(edit campaign, day + noon, [full, full])
 
   is_night = hour <= heard <= 6 * hour or 19 * hour <= heard <= day + 6 * hour
   expect campaign.started() == if is_night { [tower] } else { [] }
@@ -126,7 +121,7 @@ test "whether there's enough sun to start depends on the tower's own panel and l
   poor_tower = each(0, 1)
   equipment = List.filled_by(2, tower => if tower == poor_tower { poor } else { usual })
   var campaign = sunny_week(equipped(two_uplinks(), equipment))
-  campaign.hear(14 * hour, [full, full])
+  hear(edit campaign, 14 * hour, [full, full])
   expect campaign.started() == [1 - poor_tower]
   expect campaign.outcome(poor_tower) == :skipped(:no_sun)
 }
@@ -144,83 +139,87 @@ test "there's enough sun to start just when an hour's pause would sink the batte
 
 test "a skipped tower is explained by the closest that it came" {
   var campaign = sunny_week(two_uplinks())
-  campaign.hear(noon, [full, full])
-  campaign.hear(noon + 5, [full, none])
+  hear(edit campaign, noon, [full, full])
+  hear(edit campaign, noon + 5, [full, none])
   expect campaign.blocked_by(1) == (0, 0)
 }
 
 test "of two times that it came as close, the later one explains it" {
   var campaign = sunny_week(two_ridges())
-  campaign.hear(noon, [full, full, full, full, low])
+  hear(edit campaign, noon, [full, full, full, full, low])
   expect campaign.outcome(2) == :skipped(:gave_way)
-  campaign.hear(day + noon, [full, full, full, full, low])
+  hear(edit campaign, day + noon, [full, full, full, full, low])
   expect campaign.blocked_by(2) is (0, _)
 }
 
 fn sunny_week_for(only: [TowerId], network: Network) -> Campaign {
-  after_first_night(network, forecast_of([100; 7]), Set.of(only))
+  sunny_week(network, Set.of(only))
 }
 
 test "only the chosen towers are tested, and the campaign is finished once they're recharged" {
   var campaign = sunny_week_for([1], network_of(3, [0, 1, 2], [], [[0, 1, 2]]))
-  campaign.hear(noon, [full; 3])
+  hear(edit campaign, noon, [full; 3])
   expect campaign.started() == [1]
 
-  campaign.hear(noon + 15, [full, none, full])
+  hear(edit campaign, noon + 15, [full, none, full])
   expect not campaign.is_finished()
-  campaign.hear(noon + 20, [full; 3])
+  hear(edit campaign, noon + 20, [full; 3])
   expect campaign.is_finished() and campaign.started() == []
   expect campaign.outcome(0) == :not_chosen and campaign.outcome(2) == :not_chosen
 }
 
 test "a tower that isn't chosen is an alternative route, but only while it answers" {
   var campaign = sunny_week_for([0], two_uplinks())
-  campaign.hear(noon, [full, none])
+  hear(edit campaign, noon, [full, none])
   expect campaign.blocked_by(0) == (0, 1)
 
-  campaign.hear(noon + 5, [full, full])
+  hear(edit campaign, noon + 5, [full, full])
   expect campaign.started() == [0] and campaign.roster.trial_of(0).kind is :full
 
-  campaign.hear(noon + 20, [25_590, none])
+  hear(edit campaign, noon + 20, [25_590, none])
   expect campaign.roster.trial_of(0).ending == :needed_by(0)
 }
 
 test "a chosen full trial doesn't hold back for a short one, even if every tower is chosen" {
   only: List<TowerId> = each([0, 1, 4], [0, 1, 2, 3, 4])
   var campaign = sunny_week_for(only, two_ridges())
-  campaign.hear(noon, [full, full, full, full, low])
+  hear(edit campaign, noon, [full, full, full, full, low])
   expect campaign.started() == [0, 1]
 
-  campaign.hear(noon + 5, [25_590, 25_590, full, full, full])
+  hear(edit campaign, noon + 5, [25_590, 25_590, full, full, full])
   expect campaign.outcome(4) == :skipped(:not_alone(0))
 }
 
 test "of the chosen towers that are ready together, a short trial goes first, and alone" {
   var campaign = sunny_week_for([0, 4], two_ridges())
-  campaign.hear(noon, [full; 5])
+  hear(edit campaign, noon, [full; 5])
   expect campaign.started() == [4]
   expect campaign.blocked_by(0) == (1, 4)
 }
 
 test "a chosen tower that's ready still waits while its village's other tower is out" {
   var campaign = sunny_week_for([1, 0], two_uplinks())
-  campaign.hear(noon, [full, full])
+  hear(edit campaign, noon, [full, full])
   expect campaign.started() == [0]
 
-  campaign.hear(noon + 15, [none, full])
-  campaign.hear(noon + 20, [low, full])
+  hear(edit campaign, noon + 15, [none, full])
+  hear(edit campaign, noon + 20, [low, full])
   expect campaign.blocked_by(1) == (0, 0)
 
-  campaign.hear(noon + 25, [full, full])
+  hear(edit campaign, noon + 25, [full, full])
   expect campaign.started() == [1]
 }
 
-type Reading = no_answer | part_charged | charged
+table Reading  | voltage: Millivolts? {
+  no_answer    | none
+  part_charged | low
+  charged      | full
+}
 
 // There's enough sun for a trial if a tower that was ready would start one.
 fn has_enough_sun(network: Network, forecast: Forecast, now: Minute) -> Bool {
   var campaign = after_first_night(network, forecast)
-  campaign.hear(now, [full])
+  hear(edit campaign, now, [full])
   campaign.started() == [0]
 }
 
@@ -233,14 +232,7 @@ test "a tower is skipped for what stopped it when there was last enough sun, if 
   var campaign = after_first_night(network, forecast), now = hour, expected: Obstacle = :no_sun
   for (wait, reading) in checks {
     now += (Int(wait) + 1) * 5
-    campaign.hear(now, [
-      match reading {
-        :no_answer => none
-        :part_charged => low
-        :charged => full
-      },
-    ])
-
+    hear(edit campaign, now, [reading.voltage])
     if has_enough_sun(network, forecast, now) {
       if reading is :charged {
         expect campaign.started() == [0]
@@ -256,54 +248,54 @@ test "a tower is skipped for what stopped it when there was last enough sun, if 
 
 test "an interruption doesn't replace the reason for which a trial had already ended" {
   var campaign = sunny_week(two_uplinks())
-  campaign.hear(noon, [full, full])
-  campaign.hear(noon + 15, [none, full])
+  hear(edit campaign, noon, [full, full])
+  hear(edit campaign, noon + 15, [none, full])
   expect campaign.interrupt(noon + 20) == [Message { tower: 0, order: :resume }]
   expect campaign.roster.trial_of(0).ending == :lost_contact
 }
 
 test "a tower that's lost stays out until it's seen full, and then the next one starts" {
   var campaign = sunny_week(two_uplinks())
-  campaign.hear(noon, [full, full])
+  hear(edit campaign, noon, [full, full])
   expect campaign.started() == [0]
 
-  campaign.hear(noon + 15, [none, full])
+  hear(edit campaign, noon + 15, [none, full])
   expect campaign.take_events()
     == [Event { at: noon + 15, tower: 0, change: :ended(:lost_contact) }]
-  campaign.hear(noon + 20, [low, full])
+  hear(edit campaign, noon + 20, [low, full])
   expect campaign.started() == [] and campaign.outcome(0) is :tested(_, false)
 
-  campaign.hear(noon + 25, [full, full])
+  hear(edit campaign, noon + 25, [full, full])
   expect campaign.started() == [1] and campaign.outcome(0) is :tested(_, true)
   expect not campaign.is_finished()
 }
 
 test "a silent tower doesn't count as an alternative route" {
   var campaign = sunny_week(two_uplinks())
-  campaign.hear(noon, [full, none])
+  hear(edit campaign, noon, [full, none])
   expect campaign.blocked_by(0) == (0, 1)
 }
 
 test "a village that's beyond help doesn't hold up trials elsewhere" {
   var campaign = sunny_week(network_of(3, [0, 1, 2], [], [[0, 1], [2]]))
-  campaign.hear(day + noon, [full, full, none])
+  hear(edit campaign, day + noon, [full, full, none])
   expect campaign.started() == [0]
 }
 
 // V0 has the routes T0-T1 and T2, and T2 has long been silent.
 test "one missed check on a village's last route doesn't free the rest of that route for a trial" {
   var campaign = sunny_week(network_of(3, [0, 2], [(0, 1)], [[1, 2]]))
-  campaign.hear(noon, [full, full, none])
-  campaign.hear(noon + 5, [full, none, none])
+  hear(edit campaign, noon, [full, full, none])
+  hear(edit campaign, noon + 5, [full, none, none])
   expect campaign.started() == []
 }
 
 test "a trial ends when a village's other route has been silent for 15 minutes" {
   var campaign = sunny_week(network_of(4, [0, 1, 2, 3], [], [[0, 1], [2, 3]]))
-  campaign.hear(noon, [full; 4])
+  hear(edit campaign, noon, [full; 4])
   expect campaign.started() == [0, 2]
 
-  campaign.hear(noon + 10, [25_590, none, 25_590, full])
+  hear(edit campaign, noon + 10, [25_590, none, 25_590, full])
   expect campaign.take_events() == []
   expect campaign.check(noon + 15, [25_590, none, 25_590, full])
     .has(Message { tower: 0, order: :resume })
@@ -316,10 +308,10 @@ fn long_ridge() -> Network { network_of(5, [0, 3, 4], [(0, 1), (1, 2)], [[2, 3],
 
 test "trials end all along the remaining route, for every village that's left with one" {
   var campaign = sunny_week(long_ridge())
-  campaign.hear(noon, [full, full, full, low, full])
+  hear(edit campaign, noon, [full, full, full, low, full])
   expect campaign.started() == [0, 1, 2, 4]
 
-  campaign.hear(noon + 10, [25_590, 25_590, 25_590, none, 25_590])
+  hear(edit campaign, noon + 10, [25_590, 25_590, 25_590, none, 25_590])
   orders = campaign.check(noon + 15, [25_590, 25_590, 25_590, none, 25_590])
   expect orders == [0, 1, 2, 4].map(tower => Message { tower, order: :resume })
   expect campaign.roster.trials.map(trial => trial.ending)
@@ -328,15 +320,15 @@ test "trials end all along the remaining route, for every village that's left wi
 
 test "a short trial carries on when a village comes to depend on its tower" {
   var campaign = sunny_week(network_of(2, [0, 1], [], [[0], [0, 1]]))
-  campaign.hear(noon, [full, full])
-  campaign.hear(noon + 15, [25_590, none])
+  hear(edit campaign, noon, [full, full])
+  hear(edit campaign, noon + 15, [25_590, none])
   expect campaign.roster.trial_of(0).ending is none
 }
 
 test "one missed check is enough to rule a tower out as a route, beside those that are out" {
   var campaign = sunny_week(network_of(3, [0, 1, 2], [], [[0, 1, 2]]))
-  campaign.hear(noon, [full, low, low])
-  campaign.hear(noon + 5, [full, full, none])
+  hear(edit campaign, noon, [full, low, low])
+  hear(edit campaign, noon + 5, [full, full, none])
   expect campaign.started() == [0]
 }
 
@@ -365,9 +357,9 @@ test "whichever towers go silent, trials cost no village the connection that it 
   ring: Ring,
 ) {
   for mask in 1..64 {
-    silent = List<TowerId>.filled_by(6, tower => tower).filter(tower => (mask >> tower) % 2 == 1)
+    silent = all_towers(6).filter(tower => (mask >> tower) % 2 == 1)
     var campaign = sunny_week(ring.network())
-    campaign.hear(day + noon, List.filled_by(6, tower => if tower == ring.late {
+    hear(edit campaign, day + noon, List.filled_by(6, tower => if tower == ring.late {
       low
     } else {
       full
@@ -377,7 +369,7 @@ test "whichever towers go silent, trials cost no village the connection that it 
 
     for minutes in 5..=15 by 5 {
       voltages = List.filled_by(6, tower => if silent.has(tower) { none } else { full })
-      campaign.hear(day + noon + minutes, voltages)
+      hear(edit campaign, day + noon + minutes, voltages)
       if campaign.roster.trials.any(trial => trial.kind is :full and trial.started > day + noon) {
         expect campaign.connections(silent + campaign.roster.out()) == best
       }
@@ -405,11 +397,11 @@ test "towers that went silent at different times let just those trials start tha
   for to_go in reverse 0..=4 {
     answer = if to_go == 0 { full } else { low }
     voltages = List.filled_by(6, tower => if to_go < missed[tower] { none } else { answer })
-    campaign.hear(day + noon - to_go * 5, voltages)
+    hear(edit campaign, day + noon - to_go * 5, voltages)
   }
 
   // A village is beyond help only if it has had no route for three checks, which is 15 minutes.
-  towers = List<TowerId>.filled_by(6, tower => tower)
+  towers = all_towers(6)
   within_help = campaign.connections(towers.filter(tower => missed[tower] >= 3))
   silent = towers.filter(tower => missed[tower] > 0)
   out = campaign.roster.out()
@@ -423,7 +415,7 @@ test "towers that went silent at different times let just those trials start tha
   }
 }
 
-// The towers that a check should start, written from the ticket and from rules 1 and 2. `silent`
+// The towers that a check should start, written from the rules in NOTES.md. `silent`
 // missed this check, and `dark` missed the last three.
 fn Campaign.due_to_start(
   self,
@@ -482,18 +474,13 @@ test "each chosen tower starts at the first check at which it's ready and can be
     }
   }
 
-  towers = List<TowerId>.filled_by(6, tower => tower)
+  towers = all_towers(6)
   var waiting = towers.filter(tower => not is_left_out[tower]), missed = [0; 6]
   var campaign = sunny_week_for(waiting, Network { ..ring.network(), villages })
   var reasons = Map<TowerId, Text>()
-  campaign.hear(noon - 5, [low; 6])
+  hear(edit campaign, noon - 5, [low; 6])
   for at, answers in checks {
-    campaign.hear(noon + at * 5, answers.map(answer => match answer {
-      :charged => full
-      :part_charged => low
-      :no_answer => none
-    }))
-
+    hear(edit campaign, noon + at * 5, answers.map(answer => answer.voltage))
     for tower in towers {
       missed[tower] = if answers[tower] is :no_answer { missed[tower] + 1 } else { 0 }
     }

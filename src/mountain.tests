@@ -1,8 +1,6 @@
 import ./forecast { hour }
-import ./samples { equipped, forecast_of, two_ridges, usual }
+import ./samples { equipped, forecast_of, noon, two_ridges, usual }
 import ./trial { PauseOrder }
-
-const noon = 12 * hour
 
 fn mountain_with(conditions: Str) -> Mountain {
   Mountain(two_ridges(), forecast_of([100, 100]), json.decode_strict<Conditions>(conditions))

@@ -1,4 +1,4 @@
-import ./samples { network_of, two_ridges }
+import ./samples { all_towers, network_of, two_ridges }
 
 test "a village is cut off only when all of its routes are" {
   network = two_ridges()
@@ -46,7 +46,7 @@ test "searching all hours at once agrees with searching each" (
   )
   var dark = List.filled(7, BitSet.new()), expected = List.filled(villages.size, List<Size>())
   for hour in 0..128 {
-    down = List<TowerId>.filled_by(7, id => id).filter(id => ((hour >> id) & 1) == 1)
+    down = all_towers(7).filter(id => ((hour >> id) & 1) == 1)
     for tower in down { dark[tower].add(hour) }
     for village in network.cut_off(down) { expected[village].push(hour) }
   }
@@ -66,7 +66,7 @@ test "asking about all towers at once agrees with asking about each" (
     links.map(((a, b)) => (a, b)),
     villages.map(towers => towers.map(tower => tower)),
   )
-  towers = List<TowerId>.filled_by(7, id => id)
+  towers = all_towers(7)
   already = towers.filter(id => down == id)
   for mask in 0..128 {
     more = towers.filter(id => ((mask >> id) & 1) == 1)

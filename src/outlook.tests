@@ -1,9 +1,9 @@
-// Generated networks, against a slow model of the ticket's words and against the simulator.
+// Generated networks, against the simulator and a slow model of the outlook's rules in README.md.
 import ./battery { Estimate }
 import ./forecast { Percent }
 import ./mountain { Conditions, Mountain }
 import ./network { VillageId }
-import ./samples { equipped, forecast_of, network_of }
+import ./samples { all_towers, equipped, forecast_of, network_of }
 
 const tower_count = 6
 const days = 3
@@ -88,7 +88,7 @@ fn Scene.model_cut_off(self, is_best: Bool, new: [TowerId]) -> List<List<Size>> 
   dark = List.filled_by(tower_count, id => @model_dark(id, is_best, new.has(id)))
   var cut_off = List.filled(@villages.size, List<Size>())
   for hour in 0..days * 24 {
-    down = all_towers().filter(id => dark[id].has(hour))
+    down = all_towers(tower_count).filter(id => dark[id].has(hour))
     for village in network.cut_off(down) { cut_off[village].push(hour) }
   }
 
@@ -117,8 +117,6 @@ fn Scene.model_with_ends_under_80(self, ends: Int) -> List<TowerId> {
     .map(row => row.tower)
 }
 
-fn all_towers() -> List<TowerId> { List<TowerId>.filled_by(tower_count, id => id) }
-
 test "the outlook agrees with a slow model" (scene: Scene) {
   outlook = scene.outlook()
   for id, outage in outlook.towers {
@@ -131,7 +129,7 @@ test "the outlook agrees with a slow model" (scene: Scene) {
 
   listed = scene.model_with_ends_under_80(2)
     + scene.model_with_ends_under_80(1)
-    + all_towers().filter(id => not scene.sites[id].battery.is_measured)
+    + all_towers(tower_count).filter(id => not scene.sites[id].battery.is_measured)
   var new = copy listed
   for tower in reverse listed {
     if scene.model_needing(tower, new).is_empty() { new.retain(other => other != tower) }
@@ -161,14 +159,17 @@ test "with 80% to 100% of the sunshine, the simulated outages lie between best a
 ) {
   (network, outlook) = (scene.network(), scene.outlook())
   conditions = Conditions {
-    health_percent: Map.of(all_towers(), id => ("T{id}", scene.sites[id].battery.percent)),
+    health_percent: Map.of(
+      all_towers(tower_count),
+      id => ("T{id}", scene.sites[id].battery.percent),
+    ),
     sun_percent: List.filled_by(days, day => (scene.sun_percent[day] * shares[day]).ceil_div(100)),
   }
 
   var mountain = Mountain(network, forecast_of(scene.sun_percent), conditions)
   for hour in 0..days * 24 {
     mountain.advance_to((hour + 1) * 60)
-    dark = all_towers().filter(id => mountain.read_meter(id) is none)
+    dark = all_towers(tower_count).filter(id => mountain.read_meter(id) is none)
     cut_off = network.cut_off(dark)
     for id, outage in outlook.towers { expect outage.fits(hour, dark.has(id)) }
     for id, outage in outlook.villages { expect outage.fits(hour, cut_off.has(id)) }

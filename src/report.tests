@@ -1,14 +1,6 @@
-import ./forecast { Minute, hour }
-import ./network { Equipment, Network }
-import ./samples { after_first_night, equipped, forecast_of, network_of, usual }
-
-const noon = 12 * hour
-
-fn sunny_week(network: Network) -> Campaign { after_first_night(network, forecast_of([100; 7])) }
-
-fn hear(edit campaign: Campaign, now: Minute, voltages: [Millivolts?]) {
-  for message in campaign.check(now, voltages) { campaign.confirm(message) }
-}
+import ./forecast { hour }
+import ./network { Equipment }
+import ./samples { equipped, forecast_of, hear, network_of, noon, sunny_week, usual }
 
 test "the weakest battery comes first, and a range is rounded outward" {
   var campaign = sunny_week(network_of(3, [0, 1, 2], [], [[0, 1, 2]]))
@@ -101,7 +93,7 @@ test "reasons name the towers and villages that were involved" {
 
 test "the towers that weren't chosen come last, on one line, and aren't skipped by an interruption" {
   network = network_of(5, [0, 1, 2, 3, 4], [], [[1, 3]])
-  var campaign = after_first_night(network, forecast_of([100; 7]), Set.of([3, 1]))
+  var campaign = sunny_week(network, Set.of([3, 1]))
   hear(edit campaign, noon, [25_600; 5])
   hear(edit campaign, noon + 15, [25_600, 25_570, 25_600, 25_600, 25_600])
   _ = campaign.interrupt(noon + 20)

@@ -1,6 +1,5 @@
-import ./samples { forecast_of, two_ridges }
+import ./samples { forecast_of, noon, two_ridges }
 
-const noon = 12 * 60
 const all_full: [Millivolts?; 5] = [25_600; 5]
 
 fn Roster.try_start(edit self, tower: TowerId, kind: Kind) -> Conflict? {

@@ -4,7 +4,7 @@ import ./forecast { Forecast, Percent }
 import ./mountain { Conditions, Mountain, Silence }
 import ./network { Equipment, Network, TowerId }
 import ./radio { Radio }
-import ./samples { equipped, forecast_of, network_of, two_ridges }
+import ./samples { all_towers, equipped, forecast_of, network_of, two_ridges }
 import ./simulator { Simulator, World }
 import ./watchdog { Watchdog }
 import ./trial
@@ -322,14 +322,14 @@ data Landscape {
   second_uplink: Spot,
   villages: [(Spot, Spot); 2],
   kits: [Kit; 5],
-  health: [Wear; 5],
+  lost_health: [LostPercent; 5],
   clouds: Sun,
   weather: Weather,
   silences: List<(Spot, Daytime, u8)>,
 }
 
 type Weather = as_forecast | dullest_planned | surprise(Sun)
-type Wear = Int where 0 <= it <= 99
+type LostPercent = Int where 0 <= it <= 99
 type Daytime = Int where 9 * 60 <= it <= 40 * 60
 
 fn Landscape.network(self) -> Network {
@@ -355,7 +355,7 @@ fn run_in(landscape: Landscape, only: Set<TowerId>?) {
     },
   }
 
-  for tower, wear in landscape.health { conditions.health_percent["T{tower}"] = 100 - wear }
+  for tower, lost in landscape.lost_health { conditions.health_percent["T{tower}"] = 100 - lost }
   for (tower, start, minutes) in landscape.silences {
     conditions.silences.push(silence(tower, start, minutes))
   }
@@ -368,7 +368,7 @@ test "the rules hold on any map, in any weather, with any equipment" (landscape:
 }
 
 test "the rules hold whichever towers are chosen" (landscape: Landscape, is_left_out: [Bool; 5]) {
-  run_in(landscape, Set.of(List<TowerId>.filled_by(5, id => id).filter(id => not is_left_out[id])))
+  run_in(landscape, Set.of(all_towers(5).filter(id => not is_left_out[id])))
 }
 
 test "the rules hold when calls are lost, late or out of order" {

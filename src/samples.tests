@@ -1,9 +1,11 @@
-// Small networks and forecasts that several modules' tests share.
+// Small networks, forecasts and campaigns that several modules' tests share.
 import time
 import ./battery { Millivolts }
 import ./campaign { Campaign }
-import ./forecast { Forecast, Percent }
+import ./forecast { Forecast, Minute, Percent, hour }
 import ./network { Equipment, Network, Tower, TowerId, Village }
+
+pub const noon = 12 * hour
 
 // A battery rated for 48 hours, with a panel that refills a night's use by late morning.
 pub const usual = Equipment { battery_wh: 2400, load_watts: 50, panel_watts: 500 }
@@ -33,6 +35,8 @@ pub fn network_of(
   }
 }
 
+pub fn all_towers(count: Size) -> List<TowerId> { List<TowerId>.filled_by(count, id => id) }
+
 // Gives the first towers this equipment, in place of the usual.
 pub fn equipped(take network: Network, equipment: [Equipment]) -> Network {
   towers = List.filled_by(network.towers.size, id => Tower {
@@ -61,4 +65,13 @@ pub fn after_first_night(
   var campaign = Campaign(network, forecast, only)
   _ = campaign.check(60, List<Millivolts?>.filled(network.towers.size, 25_540))
   campaign
+}
+
+pub fn sunny_week(network: Network, only: Set<TowerId>? = none) -> Campaign {
+  after_first_night(network, forecast_of([100; 7]), only)
+}
+
+// Makes a check in which every order is acknowledged.
+pub fn hear(edit campaign: Campaign, now: Minute, voltages: [Millivolts?]) {
+  for message in campaign.check(now, voltages) { campaign.confirm(message) }
 }

@@ -1,7 +1,5 @@
 import ./forecast { Percent, hour }
-import ./samples { forecast_of, usual }
-
-const noon = 12 * hour
+import ./samples { forecast_of, noon, usual }
 
 // A pause from noon until 15:30 takes 175 Wh, and the rest of a clear day gives back 185 Wh.
 const last_same_day_resume = 15 * hour + 30
