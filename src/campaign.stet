@@ -2,7 +2,7 @@
 import ./attendance { Attendance }
 import ./battery { Millivolts }
 import ./forecast { Forecast, Minute, day, ends_dark_hour }
-import ./network { Equipment, Network, TowerId, VillageId }
+import ./network { Equipment, Loss, Network, TowerId, VillageId }
 import ./roster { Message, Roster }
 import ./trial { Ending, Kind, Trial, short_trial_minutes }
 
@@ -276,22 +276,24 @@ fn Campaign.objections(self, now: Minute) -> Objections {
   if @is_turn_of_short_trials(now) { return Objections.filled(@progress.size, :gave_way) }
 
   out = @roster.out()
-  beside_out = @villages_at_risk(out, [])
+  beside_out = @villages_at_risk(Loss { missing: out })
   silent = @silent_for(1, now)
   if silent.is_empty() { return beside_out }
 
   // A tower that doesn't answer may be dark, so it's no use as an alternative route. But it may
   // well be working, so only a long silence puts a village beyond help.
-  beside_silent = @villages_at_risk(out + silent, @silent_for(minutes_until_presumed_dark, now))
+  beside_silent = @villages_at_risk(Loss {
+    missing: out + silent,
+    written_off: @silent_for(minutes_until_presumed_dark, now),
+  })
+
   Objections.filled_by(@progress.size, tower => beside_silent[tower] else beside_out[tower])
 }
 
-// Objects to each tower that a village couldn't lose along with the missing ones, unless the dark
-// ones alone cut that village off.
-fn Campaign.villages_at_risk(self, missing: [TowerId], dark: [TowerId]) -> Objections {
-  shared = Frozen.of(copy missing)
-  @roster.network.first_depending_on(missing, dark)
-    .map(first => Obstacle.cuts_off(try first, shared))
+// Objects to each tower that a village couldn't lose along with the missing ones.
+fn Campaign.villages_at_risk(self, loss: Loss) -> Objections {
+  shared = Frozen.of(copy loss.missing)
+  @roster.network.first_lost_without_each(loss).map(first => Obstacle.cuts_off(try first, shared))
 }
 
 // The battery is only known to last an hour. So the sun has to make up for the first hour before
@@ -340,7 +342,7 @@ fn Campaign.stop_needed_trials(edit self, now: Minute) {
 
   silent = @silent_for(minutes_until_presumed_dark, now)
   if silent.is_empty() { return }
-  villages = @roster.network.depending_on(@roster.out(), silent)
+  villages = @roster.network.cut_off_by(Loss { missing: @roster.out(), written_off: silent })
   for at, found in @roster.network.routes_to(villages, silent) {
     route = found else panic("the village is connected")
     for tower in route {

@@ -1,4 +1,11 @@
 // The map of towers and villages, and which villages stay connected when some towers are down.
+//
+// Each search answers its own question:
+// - `cut_off`: which villages have no route while these towers are down? It's proved.
+// - `cut_off_hours`: the same, for every hour of a monsoon at once. It's proved too.
+// - `cut_off_by`: which villages are cut off just because of the missing towers? It uses `cut_off`.
+// - `first_lost_without_each`: for every tower at once, can it be spared? It's only tested.
+// - `route_to` and `routes_to`: which towers does a village's shortest route pass through?
 part proofs/search, proofs/hours
 
 import bitset { BitSet }
@@ -136,28 +143,37 @@ pub fn Network.cut_off(self, down: [TowerId]) -> List<VillageId> {
   cut_off
 }
 
-// Returns the villages that are connected while `down` are down, but wouldn't be if `more` were
-// too.
-pub fn Network.depending_on(self, more: [TowerId], down: [TowerId]) -> List<VillageId> {
-  already = Set.of(@cut_off(down))
-  @cut_off(down + more).filter(village => not already.has(village))
+// Towers that the villages have to do without. A village that the written-off towers would cut off
+// by themselves is beyond help, so the searches that take a Loss never name it.
+pub data Loss { missing: [TowerId], written_off: [TowerId] = [] }
+
+fn Loss.down(self) -> List<TowerId> { @written_off + @missing }
+
+// Returns the villages that are cut off, but would be connected if the missing towers were back.
+pub fn Network.cut_off_by(self, loss: Loss) -> List<VillageId> {
+  beyond_help = Set.of(@cut_off(loss.written_off))
+  @cut_off(loss.down()).filter(village => not beyond_help.has(village))
 }
 
-// For each tower, returns the first village of `depending_on(more + [tower], down)`. A search for
-// each tower would make a large run crawl. But a village needs just the towers that all of its
-// routes pass through, which are its dominators, and one search finds those for every village.
-pub fn Network.first_depending_on(self, more: [TowerId], down: [TowerId]) -> List<VillageId?> {
-  routes = @graph_without(down + more)
+// For each tower, returns the first village that would be cut off if that tower went missing too.
+// That may be a village which the missing towers have cut off already.
+//
+// A search for each tower would make a large run crawl. But a village needs just the towers that
+// all of its routes pass through, which are its dominators, and one search finds those for every
+// village.
+pub fn Network.first_lost_without_each(self, loss: Loss) -> List<VillageId?> {
+  routes = @graph_without(loss.down())
   tree = routes.dominators(routes.node_count - 1).tree
 
   // allow(slow-guard): it costs less than the search that it comes with.
   first_needing = tree.first_goal(List.filled_by(@villages.size, id => @towers.size + id))
 
-  // A village that has no route even with the tower isn't in the tree.
-  lost_anyway = @depending_on(more, down).first()
+  // The tree has only the villages that still have a route. One that's already cut off stays so
+  // whichever tower goes next, so it counts against them all.
+  first_already_lost = @cut_off_by(loss).first()
   List<VillageId?>.filled_by(@towers.size, tower => {
-    village = first_needing[tower] else return lost_anyway
-    min(village, lost_anyway else village)
+    village = first_needing[tower] else return first_already_lost
+    min(village, first_already_lost else village)
   })
 }
 
@@ -257,15 +273,18 @@ fn Network.online_hours(self, dark: [BitSet], hours: Size) -> List<BitSet> {
     }
   }
 
-  var last: TowerId = 0
-  while (pending.first_from(last) else pending.first_from(0)) is some(source) {
+  // Any order gives the same answer, but sweeping round the map lets a tower gather hours from
+  // several neighbors before it passes them on. Starting from the first each time would carry every
+  // small gain down the whole line by itself, which is far slower if the uplinks come last.
+  var sweep_at: TowerId = 0
+  while (pending.first_from(sweep_at) else pending.first_from(0)) is some(source) {
     invariant @sorts_hours(online, stranded, dark, hours)
       and @has_started(@towers.size, stranded, hours)
     invariant every id, tower in @towers {
       pending.has(id) or has_passed_on(online[id], tower.links, stranded, hours)
     }
 
-    last = source
+    sweep_at = source
     pending.remove(source)
     for at, next in @towers[source].links {
       invariant @sorts_hours(online, stranded, dark, hours)
@@ -299,12 +318,6 @@ fn Network.online_hours(self, dark: [BitSet], hours: Size) -> List<BitSet> {
 }
 
 // Bringing towers back never cuts a village off.
-pub proof fn fewer_down_is_safe(network: Network, down: [TowerId], fewer: [TowerId]) {
-  require every tower in fewer { down.has(tower) }
-  claim if network.survives(down) { network.survives(fewer) }
-}
-
-// The same goes for each village by itself.
 pub proof fn fewer_down_keeps(
   network: Network,
   village: Village,

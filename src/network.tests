@@ -58,7 +58,7 @@ test "asking about all towers at once agrees with asking about each" (
   uplinks: [OneOfSeven; 2],
   links: [(OneOfSeven, OneOfSeven); 9],
   villages: List<List<OneOfSeven>>,
-  down: OneOfSeven?,
+  lost_for_good: OneOfSeven?,
 ) {
   network = network_of(
     7,
@@ -67,10 +67,11 @@ test "asking about all towers at once agrees with asking about each" (
     villages.map(towers => towers.map(tower => tower)),
   )
   towers = all_towers(7)
-  already = towers.filter(id => down == id)
+  written_off = towers.filter(id => lost_for_good == id)
   for mask in 0..128 {
-    more = towers.filter(id => ((mask >> id) & 1) == 1)
-    expect network.first_depending_on(more, already)
-      == towers.map(tower => network.depending_on(more + [tower], already).first())
+    missing = towers.filter(id => ((mask >> id) & 1) == 1)
+    expect network.first_lost_without_each(Loss { missing, written_off }) == towers.map(
+      tower => network.cut_off_by(Loss { missing: missing + [tower], written_off }).first()
+    )
   }
 }

@@ -134,7 +134,13 @@ pub fn Roster.release(edit self, now: Minute, voltages: [Millivolts?]) -> List<T
 
   released = @trials.filter(trial => trial.is_recharged(now, voltages[trial.tower]))
   staying = @trials.filter(trial => not trial.is_recharged(now, voltages[trial.tower]))
-  proof network.fewer_down_is_safe(@network, @out(), staying.map(trial => trial.tower))
+  spec still_out = staying.map(trial => trial.tower)
+  prove every village in @network.villages {
+    if @network.is_connected(village, @out()) { @network.is_connected(village, still_out) }
+  } by {
+    network.fewer_down_keeps(@network, village, @out(), still_out)
+  }
+
   @trials = staying
   released
 }
