@@ -1,16 +1,10 @@
 // Decides at each check which trials start, and keeps what the report needs about every tower.
-import ./attendance { Attendance }
+import ./attendance { Attendance, long_silent_towers, minutes_between_checks, silent_towers }
 import ./battery { Millivolts }
-import ./forecast { Forecast, Minute, day, ends_dark_hour }
+import ./forecast { Forecast, Minute, day }
 import ./network { Equipment, Loss, Network, TowerId, VillageId }
 import ./roster { Message, Roster }
 import ./trial { Ending, Kind, Trial, short_trial_minutes }
-
-pub const minutes_between_checks = 5
-
-// A missed check or two is usually just the radio, and no reason to end another tower's trial or to
-// give a village up.
-const minutes_until_presumed_dark = 15
 
 // Why a tower's trial couldn't start.
 pub type Obstacle =
@@ -53,18 +47,14 @@ pub type Campaign {
   // one.
   last_chances: List<Minute?>,
   progress: List<Progress>,
-  last_heard: List<Minute>,
   pub readonly attendance: List<Attendance>,
   last_short_start: Minute = 0,
   events: List<Event> = [],
   pub readonly is_interrupted: Bool = false,
-
-  // The towers that have answered after an hour of darkness, so their batteries last that long.
-  heard_at_night: Set<TowerId> = Set(),
 }
   // A first order has no rate to go by, so all that keeps it safe is when its trial could start.
   claim @roster.began_in_sun(@forecast)
-  claim every trial in @roster.trials { @heard_at_night.has(trial.tower) }
+  claim every trial in @roster.trials { @was_heard_at_night(trial.tower) }
 
   // Only a chosen tower ever waits for a trial, or has one.
   claim every tower, progress in @progress {
@@ -76,11 +66,15 @@ pub spec fn Campaign.is_chosen(self, tower: Int) -> Bool {
   if @only is some(chosen) { chosen.has(tower) }
 }
 
+spec fn Campaign.was_heard_at_night(self, tower: TowerId) -> Bool {
+  tower < @attendance.size and @attendance[tower].was_heard_at_night
+}
+
 // This is from 19:00 to 06:00, and at least an hour into the run.
 spec fn is_deep_night(at: Minute) -> Bool { at >= 60 and (at % 1440 <= 360 or at % 1440 >= 1140) }
 
 pub fn Campaign.new(network: Network, forecast: Forecast, only: Set<TowerId>? = none) -> Campaign {
-  claim every tower: TowerId { not result.heard_at_night.has(tower) }
+  claim every tower: TowerId { not result.was_heard_at_night(tower) }
   claim result.only == only and result.roster.network == network
   claim every attendance in result.attendance { attendance.missed == 0 }
 
@@ -97,8 +91,7 @@ pub fn Campaign.new(network: Network, forecast: Forecast, only: Set<TowerId>? = 
     progress: List<Progress>.filled_by(network.towers.size, tower => {
       if only is some(chosen) and not chosen.has(tower) { :not_chosen } else { :waiting(:no_sun) }
     }),
-    last_heard: List<Minute>.filled(network.towers.size, 0),
-    attendance: List.filled(network.towers.size, Attendance {}),
+    attendance: List.filled(network.towers.size, Attendance()),
   }
 }
 
@@ -121,9 +114,11 @@ pub fn Campaign.check(edit self, now: Minute, voltages: [Millivolts?]) -> List<M
   }
 
   // Only a tower's own answer at night shows that its battery lasts an hour.
-  claim every tower in @heard_at_night {
-    (old @heard_at_night).has(tower)
-      or is_deep_night(now) and tower < voltages.size and voltages[tower] is not none
+  claim every tower: TowerId {
+    if @was_heard_at_night(tower) {
+      (old self).was_heard_at_night(tower)
+        or is_deep_night(now) and tower < voltages.size and voltages[tower] is not none
+    }
   }
 
   // Rule 7: every check that a tower misses is counted, and no other is.
@@ -137,9 +132,6 @@ pub fn Campaign.check(edit self, now: Minute, voltages: [Millivolts?]) -> List<M
   for tower, voltage in voltages {
     is_out = @progress[tower] is :testing | :recharging
     @attendance[tower].record(now, has_answered: voltage is not none, is_out)
-    if voltage is none { continue }
-    @last_heard[tower] = now
-    if ends_dark_hour(now) { @heard_at_night.add(tower) }
   }
 
   for trial in @roster.release(now, voltages) {
@@ -169,7 +161,7 @@ pub fn Campaign.check(edit self, now: Minute, voltages: [Millivolts?]) -> List<M
 // Records that a message from `check` was acknowledged.
 pub fn Campaign.confirm(edit self, message: Message) {
   claim @roster.continues(old @roster) and @forecast == old @forecast
-  claim @heard_at_night == old @heard_at_night and @attendance == old @attendance
+  claim @attendance == old @attendance
 
   if message.order is :pause(order) { @roster.confirm(message.tower, order) }
 }
@@ -178,7 +170,7 @@ pub fn Campaign.confirm(edit self, message: Message) {
 pub fn Campaign.interrupt(edit self, now: Minute) -> List<Message> {
   claim every message in result { message.order is :resume }
   claim result.map(message => message.tower) == @roster.out()
-  claim @roster.continues(old @roster) and @heard_at_night == old @heard_at_night
+  claim @roster.continues(old @roster)
   claim @attendance == old @attendance
 
   @is_interrupted = true
@@ -258,7 +250,7 @@ fn Campaign.try_start(
   if reading < battery.full { return :not_full }
 
   // The first order comes before there's a rate to go by, and could drain a weaker battery flat.
-  if not @heard_at_night.has(tower) { return :not_heard_at_night }
+  if not @attendance[tower].was_heard_at_night { return :not_heard_at_night }
 
   if @kind_for(tower) is :full {
     if objections is none { objections = @objections(now) }
@@ -277,14 +269,14 @@ fn Campaign.objections(self, now: Minute) -> Objections {
 
   out = @roster.out()
   beside_out = @villages_at_risk(Loss { missing: out })
-  silent = @silent_for(1, now)
+  silent = silent_towers(@attendance)
   if silent.is_empty() { return beside_out }
 
-  // A tower that doesn't answer may be dark, so it's no use as an alternative route. But it may
+  // A silent tower's battery may be empty, so it's no use as an alternative route. But it may
   // well be working, so only a long silence puts a village beyond help.
   beside_silent = @villages_at_risk(Loss {
     missing: out + silent,
-    written_off: @silent_for(minutes_until_presumed_dark, now),
+    written_off: long_silent_towers(@attendance, now),
   })
 
   Objections.filled_by(@progress.size, tower => beside_silent[tower] else beside_out[tower])
@@ -340,10 +332,10 @@ fn Campaign.stop_needed_trials(edit self, now: Minute) {
 
   if not @roster.trials.any(trial => trial.kind is :full and trial.ending is none) { return }
 
-  silent = @silent_for(minutes_until_presumed_dark, now)
-  if silent.is_empty() { return }
-  villages = @roster.network.cut_off_by(Loss { missing: @roster.out(), written_off: silent })
-  for at, found in @roster.network.routes_to(villages, silent) {
+  long_silent = long_silent_towers(@attendance, now)
+  if long_silent.is_empty() { return }
+  villages = @roster.network.cut_off_by(Loss { missing: @roster.out(), written_off: long_silent })
+  for at, found in @roster.network.routes_to(villages, long_silent) {
     route = found else panic("the village is connected")
     for tower in route {
       if @progress[tower] is :testing and @kind_for(tower) is :full {
@@ -351,15 +343,6 @@ fn Campaign.stop_needed_trials(edit self, now: Minute) {
       }
     }
   }
-}
-
-fn Campaign.silent_for(self, minutes: Int, now: Minute) -> List<TowerId> {
-  var towers = List<TowerId>()
-  for tower, heard in @last_heard {
-    if now - heard >= minutes { towers.push(tower) }
-  }
-
-  towers
 }
 
 fn Campaign.note_endings(edit self, now: Minute) {

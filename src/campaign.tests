@@ -416,13 +416,13 @@ test "towers that went silent at different times let just those trials start tha
 }
 
 // The towers that a check should start, written from the rules in NOTES.md. `silent`
-// missed this check, and `dark` missed the last three.
+// missed this check, and `long_silent` missed the last three.
 fn Campaign.due_to_start(
   self,
   ready: [TowerId],
   already_out: [TowerId],
   silent: [TowerId],
-  dark: [TowerId],
+  long_silent: [TowerId],
 ) -> List<TowerId> {
   sole_routes = ready.filter(tower => @connections([tower]).has(false))
   if already_out.is_empty() and sole_routes.first() is some(tower) { return [tower] }
@@ -430,7 +430,8 @@ fn Campaign.due_to_start(
   var starting = List<TowerId>()
   for tower in ready {
     out = already_out + starting + [tower]
-    if not @connections(out).has(false) and @connections(out + silent) == @connections(dark) {
+    if not @connections(out).has(false)
+        and @connections(out + silent) == @connections(long_silent) {
       starting.push(tower)
     }
   }
@@ -445,9 +446,9 @@ fn Campaign.reason_to_wait(
   tower: TowerId,
   out: [TowerId],
   silent: [TowerId],
-  dark: [TowerId],
+  long_silent: [TowerId],
 ) -> Text {
-  within_help = @connections(dark)
+  within_help = @connections(long_silent)
   left = @connections(out + silent + [tower])
   lost = List<VillageId>
     .filled_by(left.size, id => id)
@@ -489,8 +490,8 @@ test "each chosen tower starts at the first check at which it's ready and can be
     ready = waiting.filter(tower => answers[tower] is :charged)
     already_out = campaign.roster.out().filter(tower => not started.has(tower))
     silent = towers.filter(tower => missed[tower] > 0)
-    dark = towers.filter(tower => missed[tower] >= 3)
-    expect started == campaign.due_to_start(ready, already_out, silent, dark)
+    long_silent = towers.filter(tower => missed[tower] >= 3)
+    expect started == campaign.due_to_start(ready, already_out, silent, long_silent)
 
     // The others are explained by the last check at which they were ready, whatever came after it.
     for tower in ready {
@@ -498,7 +499,7 @@ test "each chosen tower starts at the first check at which it's ready and can be
         _ = reasons.swap_remove(tower)
       } else if not campaign.connections([tower]).has(false) {
         ahead = started.filter(other => other < tower or campaign.connections([other]).has(false))
-        reasons[tower] = campaign.reason_to_wait(tower, already_out + ahead, silent, dark)
+        reasons[tower] = campaign.reason_to_wait(tower, already_out + ahead, silent, long_silent)
       }
     }
 

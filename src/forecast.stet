@@ -62,7 +62,7 @@ pub spec fn Forecast.output_in(self, equipment: Equipment, hours: Int) -> Int {
 }
 
 // Whatever the weather, every tower has been running on its battery for the hour before `at`.
-pub fn ends_dark_hour(at: Minute) -> Bool {
+pub fn ends_night_hour(at: Minute) -> Bool {
   at >= hour and clear_day[(at - hour) % day / hour] == 0 and clear_day[(at - 1) % day / hour] == 0
 }
 

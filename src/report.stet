@@ -1,8 +1,8 @@
 // Puts a campaign into words: a line for each event, and the report at the end.
 import unicode
-import ./attendance { Attendance }
+import ./attendance { Attendance, minutes_between_checks }
 import ./battery { Estimate, Millivolts }
-import ./campaign { Campaign, Event, Obstacle, minutes_between_checks }
+import ./campaign { Campaign, Event, Obstacle }
 import ./figures { Figures }
 import ./forecast { Forecast, hour }
 import ./network { Equipment, TowerId, VillageId }
@@ -187,7 +187,7 @@ fn silence(forecast: Forecast, attendance: Attendance) -> Text {
     text.add(" For {while_out} of that, it was being tested or recharged.")
   }
 
-  if attendance.missed_latest { text.add(" It was still silent at the end.") }
+  if attendance.is_silent { text.add(" It was still silent at the end.") }
   text
 }
 

@@ -1,7 +1,8 @@
 // Runs a campaign over the radio.
 import tasks
+import ./attendance { minutes_between_checks }
 import ./battery { Millivolts }
-import ./campaign { Campaign, minutes_between_checks }
+import ./campaign { Campaign }
 import ./forecast { Minute }
 import ./radio
 import ./report
