@@ -1,10 +1,11 @@
 // Decides at each check which trials start, and keeps what the report needs about every tower.
-import ./attendance { Attendance, long_silent_towers, minutes_between_checks, silent_towers }
+import ./attendance { Attendance, long_silent_towers, silent_towers }
 import ./battery { Millivolts }
-import ./forecast { Forecast, Minute, day }
-import ./network { Equipment, Loss, Network, TowerId, VillageId }
+import ./forecast { Forecast, Minute }
+import ./holding_back { HoldingBack }
+import ./network { Loss, Network, TowerId, VillageId }
 import ./roster { Message, Roster }
-import ./trial { Ending, Kind, Trial, short_trial_minutes }
+import ./trial { Ending, Kind, Trial, has_sun_to_start }
 
 // Why a tower's trial couldn't start.
 pub type Obstacle =
@@ -42,13 +43,9 @@ pub type Campaign {
 
   // For each tower, the villages that have no route without it.
   pub readonly dependents: List<List<VillageId>>,
-
-  // For each tower that needs a short trial, the last check with enough sun for it, if there is
-  // one.
-  last_chances: List<Minute?>,
+  holding_back: HoldingBack,
   progress: List<Progress>,
   pub readonly attendance: List<Attendance>,
-  last_short_start: Minute = 0,
   events: List<Event> = [],
   pub readonly is_interrupted: Bool = false,
 }
@@ -79,15 +76,15 @@ pub fn Campaign.new(network: Network, forecast: Forecast, only: Set<TowerId>? = 
   claim every attendance in result.attendance { attendance.missed == 0 }
 
   dependents = List.filled_by(network.towers.size, tower => network.cut_off([tower]))
+  needing_short = List<TowerId>
+    .filled_by(dependents.size, tower => tower)
+    .filter(tower => not dependents[tower].is_empty())
   Campaign {
     roster: Roster(network),
     forecast,
     only,
     dependents,
-    last_chances: List<Minute?>.filled_by(network.towers.size, tower => {
-      if dependents[tower].is_empty() { return none }
-      last_sunny_check(forecast, network.towers[tower].equipment)
-    }),
+    holding_back: HoldingBack(network, forecast, needing_short, is_for_chosen: only is not none),
     progress: List<Progress>.filled_by(network.towers.size, tower => {
       if only is some(chosen) and not chosen.has(tower) { :not_chosen } else { :waiting(:no_sun) }
     }),
@@ -228,7 +225,7 @@ fn Campaign.consider(
   } else {
     objections = none
     @progress[tower] = :testing
-    if @kind_for(tower) is :short { @last_short_start = now }
+    if @kind_for(tower) is :short { @holding_back.note_short_start(tower, now) }
     @events.push(Event { at: now, tower, change: :started(@kind_for(tower)) })
   }
 }
@@ -265,7 +262,7 @@ fn Campaign.try_start(
 }
 
 fn Campaign.objections(self, now: Minute) -> Objections {
-  if @is_turn_of_short_trials(now) { return Objections.filled(@progress.size, :gave_way) }
+  if @holding_back.applies(now) { return Objections.filled(@progress.size, :gave_way) }
 
   out = @roster.out()
   beside_out = @villages_at_risk(Loss { missing: out })
@@ -286,36 +283,6 @@ fn Campaign.objections(self, now: Minute) -> Objections {
 fn Campaign.villages_at_risk(self, loss: Loss) -> Objections {
   shared = Frozen.of(copy loss.missing)
   @roster.network.first_lost_without_each(loss).map(first => Obstacle.cuts_off(try first, shared))
-}
-
-// The battery is only known to last an hour. So the sun has to make up for the first hour before
-// the battery sinks any further, and a short trial leaves it as ready for the night as it was.
-fn has_sun_to_start(forecast: Forecast, equipment: Equipment, now: Minute) -> Bool {
-  resume = now + short_trial_minutes
-
-  // Most checks come when the panel can't even carry the load, and there's no need to look further.
-  resume < forecast.end()
-    and forecast.planned_supply(equipment, resume) >= equipment.load_watts * 1000
-    and forecast.deepest_drain(equipment, now, resume) == short_trial_minutes
-}
-
-fn last_sunny_check(forecast: Forecast, equipment: Equipment) -> Minute? {
-  for check in reverse 0..forecast.end() / minutes_between_checks {
-    at = check * minutes_between_checks
-    if has_sun_to_start(forecast, equipment, at) { return at }
-  }
-
-  none
-}
-
-// A short trial needs the network to itself, so full trials that overlap for days would starve the
-// towers that matter most. Full trials hold back, but not for a tower that the forecast rules out
-// or that never gets ready, and not for more than half of the time. A run for a few chosen towers
-// takes no turns.
-fn Campaign.is_turn_of_short_trials(self, now: Minute) -> Bool {
-  @only is none
-    and now < min(@last_short_start + day, @forecast.end() / 2)
-    and @waiting_for(:short).any(tower => @last_chances[tower] is some(last) and now <= last)
 }
 
 // Names one of the missing towers, on the route that the village would need without this one. That

@@ -1,9 +1,9 @@
-import ./forecast { Percent, hour }
+import ./forecast { Percent, day, hour }
 import ./network { Equipment, Village }
 import ./report
 import ./samples {
-  after_first_night, all_towers, equipped, forecast_of, hear, network_of, noon, sunny_week,
-  two_ridges, usual,
+  SmallPanel, after_first_night, all_towers, equipped, forecast_of, hear, network_of, noon,
+  sunny_week, two_ridges, usual,
 }
 import ./watchdog
 
@@ -54,8 +54,6 @@ test "each short trial earns the next another day, in the first half of the fore
   hear(edit campaign, day + noon - 5, [full, low, full])
   expect campaign.started().has(2) == (days == 2)
 }
-
-type SmallPanel = Int where 50 <= it <= 250
 
 // T0 and T1 await short trials, and T2 a full one. The present limit is the first day.
 test "a full trial that's ready waits only while the forecast leaves room for a short one" (
@@ -124,17 +122,6 @@ test "whether there's enough sun to start depends on the tower's own panel and l
   hear(edit campaign, 14 * hour, [full, full])
   expect campaign.started() == [1 - poor_tower]
   expect campaign.outcome(poor_tower) == :skipped(:no_sun)
-}
-
-test "there's enough sun to start just when an hour's pause would sink the battery no further" (
-  panel_watts: SmallPanel,
-  sun_percent: [Percent; 2],
-) {
-  (forecast, equipment) = (forecast_of(sun_percent), Equipment { ..usual, panel_watts })
-  for now in 0..=forecast.end() by 5 {
-    expect has_sun_to_start(forecast, equipment, now)
-      == (forecast.deepest_drain(equipment, now, now + hour) == hour)
-  }
 }
 
 test "a skipped tower is explained by the closest that it came" {

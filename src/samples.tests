@@ -10,6 +10,9 @@ pub const noon = 12 * hour
 // A battery rated for 48 hours, with a panel that refills a night's use by late morning.
 pub const usual = Equipment { battery_wh: 2400, load_watts: 50, panel_watts: 500 }
 
+// In watts. With the usual load, these give enough sun for a trial on some days and not on others.
+pub type SmallPanel = Int where 50 <= it <= 250
+
 // The towers are named T0, T1 and so on, and the villages V0, V1 and so on.
 pub fn network_of(
   tower_count: Size,

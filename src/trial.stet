@@ -109,6 +109,17 @@ pub spec fn Trial.continues(self, earlier: Trial) -> Bool {
     and @ordered_until >= earlier.ordered_until
 }
 
+// The battery is only known to last an hour. So the sun has to make up for the first hour before
+// the battery sinks any further, and a short trial leaves it as ready for the night as it was.
+pub fn has_sun_to_start(forecast: Forecast, equipment: Equipment, now: Minute) -> Bool {
+  resume = now + short_trial_minutes
+
+  // Most checks come when the panel can't even carry the load, and there's no need to look further.
+  resume < forecast.end()
+    and forecast.planned_supply(equipment, resume) >= equipment.load_watts * 1000
+    and forecast.deepest_drain(equipment, now, resume) == short_trial_minutes
+}
+
 // The pause begins with the first call of `step`, which has to be at the same time.
 pub fn Trial.new(tower: TowerId, kind: Kind, now: Minute, voltage: Millivolts) -> Trial {
   proved require voltage >= battery.full

@@ -1,5 +1,5 @@
 import ./forecast { Percent, hour }
-import ./samples { forecast_of, noon, usual }
+import ./samples { SmallPanel, forecast_of, noon, usual }
 
 // A pause from noon until 15:30 takes 175 Wh, and the rest of a clear day gives back 185 Wh.
 const last_same_day_resume = 15 * hour + 30
@@ -31,6 +31,17 @@ fn run(kind: Kind, hours: Int, sun: [Percent]) -> Trial {
   }
 
   trial
+}
+
+test "there's enough sun to start just when an hour's pause would sink the battery no further" (
+  panel_watts: SmallPanel,
+  sun_percent: [Percent; 2],
+) {
+  (forecast, equipment) = (forecast_of(sun_percent), Equipment { ..usual, panel_watts })
+  for now in 0..=forecast.end() by 5 {
+    expect has_sun_to_start(forecast, equipment, now)
+      == (forecast.deepest_drain(equipment, now, now + hour) == hour)
+  }
 }
 
 test "a full trial ends one order's length above the floor" {
