@@ -1,21 +1,12 @@
-// Decides at each check which trials start, and keeps what the report needs about every tower.
-import ./attendance { Attendance, long_silent_towers, silent_towers }
+// Takes a run through its checks, and keeps what the report needs about every tower. Which trials
+// start is up to scheduler.stet, and how long each goes on is mostly up to trial.stet.
+import ./attendance { Attendance, long_silent_towers }
 import ./battery { Millivolts }
 import ./forecast { Forecast, Minute }
-import ./holding_back { HoldingBack }
-import ./network { Loss, Network, TowerId, VillageId }
+import ./network { Loss, Network, TowerId }
 import ./roster { Message, Roster }
-import ./trial { Ending, Kind, Trial, has_sun_to_start }
-
-// Why a tower's trial couldn't start.
-pub type Obstacle =
-  | no_sun
-  | silent
-  | not_full
-  | not_heard_at_night
-  | gave_way
-  | cuts_off(village: VillageId, missing: Frozen<List<TowerId>>)  // those then out or silent
-  | not_alone(out: TowerId)
+import ./scheduler { Check, Obstacle, Scheduler }
+import ./trial { Ending, Kind, Trial }
 
 // A skipped tower is explained by the latest of the times that it came closest to starting. No
 // tower could start without the sun, so those times say nothing about the tower itself.
@@ -24,10 +15,6 @@ table closeness(obstacle: Obstacle) -> Int {
   :silent or :not_full or :not_heard_at_night   => 1
   :gave_way or :cuts_off(_, _) or :not_alone(_) => 2
 }
-
-// For each tower, what would stop its full trial if it were ready. They're worked out for all the
-// towers at once, when the first is ready, and hold until the check ends or another trial starts.
-type Objections = List<Obstacle?>
 
 type Progress = not_chosen | waiting(Obstacle) | testing | recharging | recharged(Trial)
 
@@ -40,10 +27,7 @@ pub type Campaign {
   pub readonly roster: Roster,
   pub readonly forecast: Forecast,
   pub readonly only: Set<TowerId>?,  // the towers to test, or none for them all
-
-  // For each tower, the villages that have no route without it.
-  pub readonly dependents: List<List<VillageId>>,
-  holding_back: HoldingBack,
+  pub readonly scheduler: Scheduler,
   progress: List<Progress>,
   pub readonly attendance: List<Attendance>,
   events: List<Event> = [],
@@ -75,16 +59,11 @@ pub fn Campaign.new(network: Network, forecast: Forecast, only: Set<TowerId>? = 
   claim result.only == only and result.roster.network == network
   claim every attendance in result.attendance { attendance.missed == 0 }
 
-  dependents = List.filled_by(network.towers.size, tower => network.cut_off([tower]))
-  needing_short = List<TowerId>
-    .filled_by(dependents.size, tower => tower)
-    .filter(tower => not dependents[tower].is_empty())
   Campaign {
     roster: Roster(network),
     forecast,
     only,
-    dependents,
-    holding_back: HoldingBack(network, forecast, needing_short, is_for_chosen: only is not none),
+    scheduler: Scheduler(network, forecast, is_for_chosen: only is not none),
     progress: List<Progress>.filled_by(network.towers.size, tower => {
       if only is some(chosen) and not chosen.has(tower) { :not_chosen } else { :waiting(:no_sun) }
     }),
@@ -138,17 +117,7 @@ pub fn Campaign.check(edit self, now: Minute, voltages: [Millivolts?]) -> List<M
 
   spec staying = @roster
   @stop_needed_trials(now)
-  for kind in [Kind.short, :full] {
-    invariant @roster.extends(staying, now, voltages)
-
-    var objections: Objections? = none
-    for tower in @waiting_for(kind) {
-      invariant @roster.extends(staying, now, voltages)
-
-      @consider(tower, now, voltages[tower], edit objections)
-    }
-  }
-
+  @start_trials(now, voltages)
   messages = @roster.step(now, voltages, @forecast)
   @note_endings(now)
   prove @roster.extends(staying, now, voltages)
@@ -193,104 +162,37 @@ pub fn Campaign.outcome(self, tower: TowerId) -> Outcome {
   }
 }
 
-fn Campaign.kind_for(self, tower: TowerId) -> Kind {
-  if @dependents[tower].is_empty() { :full } else { :short }
+fn Campaign.start_trials(edit self, now: Minute, voltages: [Millivolts?]) {
+  claim @roster.extends(old @roster, now, voltages)
+
+  waiting = @waiting_towers()
+  check = Check { now, voltages, attendance: @attendance, forecast: @forecast }
+  for decision in @scheduler.start_trials(edit @roster, waiting, check) {
+    match decision {
+      :starts(tower, kind) => {
+        @progress[tower] = :testing
+        @events.push(Event { at: now, tower, change: :started(kind) })
+      }
+      :waits(tower, obstacle) => @note_obstacle(tower, obstacle)
+    }
+  }
 }
 
-fn Campaign.waiting_for(self, kind: Kind) -> List<TowerId> {
+fn Campaign.waiting_towers(self) -> List<TowerId> {
   claim every tower in result { @is_chosen(tower) }
 
   var towers = List<TowerId>()
   for tower, progress in @progress {
-    if progress is :waiting(_) and @kind_for(tower) == kind { towers.push(tower) }
+    if progress is :waiting(_) { towers.push(tower) }
   }
 
   towers
 }
 
-fn Campaign.consider(
-  edit self,
-  tower: TowerId,
-  now: Minute,
-  voltage: Millivolts?,
-  edit objections: Objections?,
-) {
-  proved require @is_chosen(tower)
-  claim @roster.adds_at_most(old @roster, tower, now, voltage)
-
-  if @try_start(tower, now, voltage, edit objections) is some(obstacle) {
-    if @progress[tower] is :waiting(earlier) and closeness(obstacle) >= closeness(earlier) {
-      @progress[tower] = :waiting(obstacle)
-    }
-  } else {
-    objections = none
-    @progress[tower] = :testing
-    if @kind_for(tower) is :short { @holding_back.note_short_start(tower, now) }
-    @events.push(Event { at: now, tower, change: :started(@kind_for(tower)) })
+fn Campaign.note_obstacle(edit self, tower: TowerId, obstacle: Obstacle) {
+  if @progress[tower] is :waiting(earlier) and closeness(obstacle) >= closeness(earlier) {
+    @progress[tower] = :waiting(obstacle)
   }
-}
-
-fn Campaign.try_start(
-  edit self,
-  tower: TowerId,
-  now: Minute,
-  voltage: Millivolts?,
-  edit objections: Objections?,
-) -> Obstacle? {
-  proved require @is_chosen(tower)
-
-  if not has_sun_to_start(@forecast, @roster.network.towers[tower].equipment, now) {
-    return :no_sun
-  }
-
-  reading = voltage else return :silent
-  if reading < battery.full { return :not_full }
-
-  // The first order comes before there's a rate to go by, and could drain a weaker battery flat.
-  if not @attendance[tower].was_heard_at_night { return :not_heard_at_night }
-
-  if @kind_for(tower) is :full {
-    if objections is none { objections = @objections(now) }
-    if objections is some(known) and known[tower] is some(obstacle) { return obstacle }
-  }
-
-  // allow(slow-guard): it costs less than the search for routes that comes after it.
-  match try @roster.admit(tower, @kind_for(tower), now, reading) {
-    :cuts_off(village) => :cuts_off(village, Frozen.of(@roster.out()))
-    :not_alone => :not_alone(@roster.trials[0].tower)
-  }
-}
-
-fn Campaign.objections(self, now: Minute) -> Objections {
-  if @holding_back.applies(now) { return Objections.filled(@progress.size, :gave_way) }
-
-  out = @roster.out()
-  beside_out = @villages_at_risk(Loss { missing: out })
-  silent = silent_towers(@attendance)
-  if silent.is_empty() { return beside_out }
-
-  // A silent tower's battery may be empty, so it's no use as an alternative route. But it may
-  // well be working, so only a long silence puts a village beyond help.
-  beside_silent = @villages_at_risk(Loss {
-    missing: out + silent,
-    written_off: long_silent_towers(@attendance, now),
-  })
-
-  Objections.filled_by(@progress.size, tower => beside_silent[tower] else beside_out[tower])
-}
-
-// Objects to each tower that a village couldn't lose along with the missing ones.
-fn Campaign.villages_at_risk(self, loss: Loss) -> Objections {
-  shared = Frozen.of(copy loss.missing)
-  @roster.network.first_lost_without_each(loss).map(first => Obstacle.cuts_off(try first, shared))
-}
-
-// Names one of the missing towers, on the route that the village would need without this one. That
-// takes a search, so it's left until the report.
-pub fn Campaign.blocker(self, tower: TowerId, village: VillageId, missing: [TowerId]) -> TowerId {
-  route = @roster.network.route_to(village, [tower])
-    else panic("a tower that waits for a full trial has an alternative route")
-  route.first_where(other => missing.has(other)) else panic("every route is blocked")
 }
 
 // Ends the full trials along a village's remaining route, if its others have gone silent.
@@ -305,7 +207,7 @@ fn Campaign.stop_needed_trials(edit self, now: Minute) {
   for at, found in @roster.network.routes_to(villages, long_silent) {
     route = found else panic("the village is connected")
     for tower in route {
-      if @progress[tower] is :testing and @kind_for(tower) is :full {
+      if @progress[tower] is :testing and @scheduler.kind_for(tower) is :full {
         @roster.stop(tower, :needed_by(villages[at]))
       }
     }

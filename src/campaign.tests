@@ -1,5 +1,5 @@
 import ./forecast { Percent, day, hour }
-import ./network { Equipment, Village }
+import ./network { Equipment, Village, VillageId }
 import ./report
 import ./samples {
   SmallPanel, after_first_night, all_towers, equipped, forecast_of, hear, network_of, noon,
@@ -17,7 +17,7 @@ fn Campaign.started(edit self) -> List<TowerId> {
 // Returns the village that kept a tower waiting, and the missing tower that the report would name.
 fn Campaign.blocked_by(self, tower: TowerId) -> (VillageId, TowerId) {
   :skipped(:cuts_off(village, missing)) = @outcome(tower) else panic("no village needed it")
-  (village, @blocker(tower, village, missing.value))
+  (village, scheduler.blocker(@roster.network, tower, village, missing.value))
 }
 
 fn two_uplinks() -> Network { network_of(2, [0, 1], [], [[0, 1]]) }

@@ -2,12 +2,13 @@
 import unicode
 import ./attendance { Attendance, minutes_between_checks }
 import ./battery { Estimate, Millivolts }
-import ./campaign { Campaign, Event, Obstacle }
+import ./campaign { Campaign, Event }
 import ./figures { Figures }
 import ./forecast { Forecast, hour }
 import ./network { Equipment, TowerId, VillageId }
 import ./outlook { Outage, Outlook }
 import ./replacement { Replacement }
+import ./scheduler { Obstacle, blocker }
 import ./trial { Ending, Trial }
 
 data Ranked { trial: Trial, estimate: Estimate, figures: Figures }
@@ -155,7 +156,8 @@ fn on_one_line(names: [Text]) -> List<Text> {
 fn remarks_on(campaign: Campaign, trial: Trial) -> List<Text> {
   var remarks = List<Text>()
   if trial.kind is :short {
-    villages = campaign.dependents[trial.tower].map(village => village_name(campaign, village))
+    villages =
+      campaign.scheduler.dependents[trial.tower].map(village => village_name(campaign, village))
     remarks.push("Short trial only, as there's no other route to {villages.join(", ")}.")
   }
 
@@ -217,7 +219,7 @@ fn skip_reason(campaign: Campaign, tower: TowerId, obstacle: Obstacle) -> Text {
     :cuts_off(village, missing) =>
       "When it was last ready, {village_name(campaign, village)} couldn't"
         + " have done without it and the towers then out or silent, such as"
-        + " {tower_name(campaign, campaign.blocker(tower, village, missing.value))}"
+        + " {tower_name(campaign, blocker(campaign.roster.network, tower, village, missing.value))}"
     :not_alone(out) => "It has no alternative route, so it has to be tested alone. When it was last"
       + " ready, {tower_name(campaign, out)} was out"
   }

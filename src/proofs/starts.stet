@@ -1,4 +1,4 @@
-// How a roster may change during a check, for the proofs in campaign.stet.
+// How a roster may change during a check, for the proofs in campaign.stet and scheduler.stet.
 part of roster
 
 // The only change is that this tower's trial may have started, from this reading.
