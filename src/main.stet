@@ -13,6 +13,8 @@ import ./forecast { Forecast }
 import ./map_file
 import ./mountain { Conditions, Mountain }
 import ./network { Network, TowerId }
+import ./outlook { Outlook }
+import ./outlook_report
 import ./radio { Radio }
 import ./report
 import ./runner
@@ -107,10 +109,11 @@ fn run_trials(edit campaign: Campaign, take mountain: Mountain, options: Options
 fn print_report(campaign: Campaign, monsoon: Forecast?) -> unix.SignalKind? {
   io.write_stdout(report.render(campaign))
   season = try monsoon
-  (outlook, received) =
-    sockets.until_signal(stop_signals, grace, () => { report.render_outlook(campaign, season) })
+  (text, received) = sockets.until_signal(stop_signals, grace, () => {
+    outlook_report.render(campaign.roster.network, season, Outlook.after(campaign, season))
+  })
 
-  io.write_stdout(outlook)
+  io.write_stdout(text)
   received
 }
 

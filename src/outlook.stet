@@ -1,9 +1,11 @@
 // What the monsoon would do to the network, going by the batteries that were measured.
 import bitset { BitSet }
+import ./campaign { Campaign }
 import ./figures { Figures, is_really_worn }
 import ./forecast { Forecast, trusted_percent }
 import ./monsoon { RealBattery, dark_hours, hours_in }
 import ./network { Equipment, Network, TowerId, Village, fewer_down_keeps, towers_with }
+import ./ranking { rank }
 import ./replacement { Plan, Prospects }
 
 // The hours in which a tower would be dark, or a village cut off.
@@ -66,6 +68,11 @@ spec fn Outage.covers_village(
       }
     }
   }
+}
+
+// Goes by the figures that the report prints for these trials.
+pub fn Outlook.after(campaign: Campaign, monsoon: Forecast) -> Outlook {
+  Outlook(campaign.roster.network, monsoon, rank(campaign).map(row => row.figures))
 }
 
 // `ranked` is in the ranking's order.

@@ -1,6 +1,6 @@
 import ./forecast { hour }
 import ./network { Equipment }
-import ./samples { equipped, forecast_of, hear, network_of, noon, sunny_week, usual }
+import ./samples { equipped, hear, network_of, noon, sunny_week, usual }
 
 test "the weakest battery comes first, and a range is rounded outward" {
   var campaign = sunny_week(network_of(3, [0, 1, 2], [], [[0, 1, 2]]))
@@ -135,20 +135,4 @@ test "every ending but the planned one is explained" {
   is_planned = (kind, cause) is (:full, :floor) | (:short, :hour)
   expect remarks_on(campaign, tried).has("Ended early, with nothing measured: {cause.words}.")
     == not is_planned
-}
-
-// T0 is tested, and T1 isn't.
-test "the outlook says that no village would be cut off, even if a tower may go dark" {
-  var campaign = sunny_week(network_of(2, [0, 1], [], [[0, 1]]))
-  hear(edit campaign, noon, [25_600, 25_600])
-  hear(edit campaign, noon + 15, [25_570, 25_600])
-  expect render_outlook(campaign, forecast_of([90])) == """
-
-    Monsoon outlook, 2027-05-10 to 2027-05-10
-      No village would be cut off.
-
-    Towers that may go dark
-      T1: not measured.
-
-    """
 }

@@ -3,9 +3,9 @@ import tasks
 import ./attendance { minutes_between_checks }
 import ./battery { Millivolts }
 import ./campaign { Campaign }
+import ./event_log
 import ./forecast { Minute }
 import ./radio
-import ./report
 import ./roster { Message }
 
 // Makes checks until every chosen tower is done or the forecast ends. `wait_until` lets the time
@@ -54,5 +54,5 @@ fn send_orders(
 }
 
 fn log_events(edit campaign: Campaign, log: fn(Str)) {
-  for event in campaign.take_events() { log(report.event_line(campaign, event)) }
+  for event in campaign.take_events() { log(event_log.line(campaign, event)) }
 }

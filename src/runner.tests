@@ -3,7 +3,10 @@ import time
 import ./forecast { Forecast, Percent }
 import ./mountain { Conditions, Mountain, Silence }
 import ./network { Equipment, Network, TowerId }
+import ./outlook { Outlook }
+import ./outlook_report
 import ./radio { Radio }
+import ./report
 import ./samples { all_towers, equipped, forecast_of, network_of, two_ridges }
 import ./simulator { Simulator, World }
 import ./watchdog { Watchdog }
@@ -268,8 +271,9 @@ test "a battery that's called worn really is, and one that really is gets listed
   towers: List<TowerId> = each([0], [0, 1])
   network = equipped(network_of(2, [0, 1], [], [towers]), [equipment, equipment])
   finished = run_watched(network, forecast_of([100]), conditions, Set.of([TowerId(0)]))
-  (_, batteries) =
-    report.render_outlook(finished.campaign, forecast_of([0; 14])).cut_text("Batteries to replace")
+  monsoon = forecast_of([0; 14])
+  text = outlook_report.render(network, monsoon, Outlook.after(finished.campaign, monsoon))
+  (_, batteries) = text.cut_text("Batteries to replace")
   listed = (batteries else "").cut_text("  T0: ").1
   if health < 80 { expect listed is not none }
   if listed is some(state) and state[0].is_digit() { expect health < 80 }
