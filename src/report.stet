@@ -1,9 +1,8 @@
 // Puts a campaign's results into words, as the report that's printed at the end.
 import unicode
-import ./attendance { Attendance, minutes_between_checks }
+import ./attendance { minutes_between_checks }
 import ./battery { Millivolts }
 import ./campaign { Campaign }
-import ./forecast { Forecast }
 import ./network { TowerId }
 import ./ranking { Ranked, rank }
 import ./scheduler { Obstacle, blocker }
@@ -11,36 +10,22 @@ import ./trial { Ending, Trial }
 import ./wording { ending_reason, section, village_names }
 
 pub fn render(campaign: Campaign) -> Text {
-  var shortened = List<Text>(), skipped = List<Text>(), not_recharged = List<Text>()
-  var silent = List<Text>(), not_chosen = List<Text>()
-  for id, tower in campaign.roster.network.towers {
-    if campaign.attendance[id].is_worth_reporting() {
-      silent.push("{tower.name}: {silence(campaign.forecast, campaign.attendance[id])}")
-    }
+  ranking_table(campaign, rank(campaign))
+    + section("Shortened", tower_lines(campaign, shortened))
+    + section("Skipped", tower_lines(campaign, skipped))
+    + section("Not seen full again, so check these", tower_lines(campaign, not_recharged))
+    + section("Stopped answering, so check these", tower_lines(campaign, stopped_answering))
+    + section("Not chosen for this run", not_chosen_lines(campaign))
+}
 
-    match campaign.outcome(id) {
-      :not_chosen => not_chosen.push(tower.name)
-      :skipped(obstacle) => skipped.push("{tower.name}: {skip_reason(campaign, id, obstacle)}.")
-      :tested(trial, is_recharged) => {
-        remarks = remarks_on(campaign, trial)
-        if not remarks.is_empty() { shortened.push("{tower.name}: {remarks.join(" ")}") }
-        if not is_recharged {
-          expiry = campaign.forecast.label(trial.ordered_until)
-          not_recharged.push("{tower.name}: No pause order lasts past {expiry}.")
-        }
-      }
-    }
+// Returns a line for each tower that there's something to say about, in the map's order.
+fn tower_lines(campaign: Campaign, describe: fn(Campaign, TowerId) -> Text?) -> List<Text> {
+  var lines = List<Text>()
+  for id, tower in campaign.roster.network.towers {
+    if describe(campaign, id) is some(text) { lines.push("{tower.name}: {text}") }
   }
 
-  ranking_table(campaign, rank(campaign))
-    + section("Shortened", shortened)
-    + section("Skipped", skipped)
-    + section("Not seen full again, so check these", not_recharged)
-    + section("Stopped answering, so check these", silent)
-    + section(
-      "Not chosen for this run",
-      if not_chosen.is_empty() { [] } else { ["{not_chosen.join(", ")}."] },
-    )
+  lines
 }
 
 fn ranking_table(campaign: Campaign, ranked: [Ranked]) -> Text {
@@ -65,6 +50,12 @@ fn ranking_table(campaign: Campaign, ranked: [Ranked]) -> Text {
 
   "Battery endurance, weakest first\n"
     + unicode.format_table(rows, [:right, :left, :right, :right, :right, :left, :left, :right])
+}
+
+fn shortened(campaign: Campaign, tower: TowerId) -> Text? {
+  :tested(trial, _) = campaign.outcome(tower) else return none
+  remarks = remarks_on(campaign, trial)
+  if remarks.is_empty() { none } else { remarks.join(" ") }
 }
 
 // Returns a sentence for each way in which this fell short of a full trial that reached its floor.
@@ -94,17 +85,9 @@ fn remarks_on(campaign: Campaign, trial: Trial) -> List<Text> {
   remarks
 }
 
-fn silence(forecast: Forecast, attendance: Attendance) -> Text {
-  first = attendance.first_missed else panic("only a tower that missed a check is listed")
-  in_all = duration(attendance.missed * minutes_between_checks)
-  var text = "No answer for {in_all} in all, first at {forecast.label(first)}."
-  if attendance.missed_while_out > 0 {
-    while_out = duration(attendance.missed_while_out * minutes_between_checks)
-    text.add(" For {while_out} of that, it was being tested or recharged.")
-  }
-
-  if attendance.is_silent { text.add(" It was still silent at the end.") }
-  text
+fn skipped(campaign: Campaign, tower: TowerId) -> Text? {
+  :skipped(obstacle) = campaign.outcome(tower) else return none
+  "{skip_reason(campaign, tower, obstacle)}."
 }
 
 fn skip_reason(campaign: Campaign, tower: TowerId, obstacle: Obstacle) -> Text {
@@ -124,6 +107,37 @@ fn skip_reason(campaign: Campaign, tower: TowerId, obstacle: Obstacle) -> Text {
     :not_alone(out) => "It has no alternative route, so it has to be tested alone. When it was last"
       + " ready, {tower_name(campaign, out)} was out"
   }
+}
+
+fn not_recharged(campaign: Campaign, tower: TowerId) -> Text? {
+  :tested(trial, is_recharged) = campaign.outcome(tower) else return none
+  if is_recharged { return none }
+  "No pause order lasts past {campaign.forecast.label(trial.ordered_until)}."
+}
+
+fn stopped_answering(campaign: Campaign, tower: TowerId) -> Text? {
+  attendance = campaign.attendance[tower]
+  if not attendance.is_worth_reporting() { return none }
+
+  first = attendance.first_missed else panic("only a tower that missed a check is listed")
+  in_all = duration(attendance.missed * minutes_between_checks)
+  var text = "No answer for {in_all} in all, first at {campaign.forecast.label(first)}."
+  if attendance.missed_while_out > 0 {
+    while_out = duration(attendance.missed_while_out * minutes_between_checks)
+    text.add(" For {while_out} of that, it was being tested or recharged.")
+  }
+
+  if attendance.is_silent { text.add(" It was still silent at the end.") }
+  text
+}
+
+fn not_chosen_lines(campaign: Campaign) -> List<Text> {
+  var names = List<Text>()
+  for id, tower in campaign.roster.network.towers {
+    if campaign.outcome(id) is :not_chosen { names.push(tower.name) }
+  }
+
+  if names.is_empty() { [] } else { ["{names.join(", ")}."] }
 }
 
 fn tower_name(campaign: Campaign, tower: TowerId) -> Text {
