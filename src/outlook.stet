@@ -11,8 +11,12 @@ import ./replacement { Plan, Prospects }
 // The hours in which a tower would be dark, or a village cut off.
 pub data Outage { at_best: BitSet, at_worst: BitSet }
 
+// Why a battery is a candidate for replacement. The numbers are percentages of its rating.
+pub type Concern = worn(likely: Int) | may_be_worn(low: Int, high: Int) | not_measured
+
 pub data Outlook {
   measured: List<Figures?>,  // for each tower
+  candidates: Map<TowerId, Concern>,
   towers: List<Outage>,
   villages: List<Outage>,
   plan: Plan,
@@ -79,6 +83,8 @@ pub fn Outlook.after(campaign: Campaign, monsoon: Forecast) -> Outlook {
 pub fn Outlook.new(network: Network, monsoon: Forecast, ranked: [Figures]) -> Outlook {
   claim result.towers.size == network.towers.size and result.villages.size == network.villages.size
 
+  claim every replacement in result.plan.replacements { result.candidates.has(replacement.tower) }
+
   // Rule 8.
   claim every id, tower in network.towers {
     result.towers[id].covers_tower(
@@ -115,12 +121,17 @@ pub fn Outlook.new(network: Network, monsoon: Forecast, ranked: [Figures]) -> Ou
     }
   })
 
-  plan = Prospects { network, hours, as_is, replaced }.plan(candidates)
-  Outlook { measured, towers, villages, plan }
+  plan = Prospects { network, hours, as_is, replaced }.plan(candidates.keys())
+  Outlook { measured, candidates, towers, villages, plan }
 }
 
-// Returns the batteries that might be replaced. The last of them is the first to be struck off.
-fn candidates_in(network: Network, ranked: [Figures], measured: [Figures?]) -> List<TowerId> {
+// Returns the batteries that might be replaced: the worn ones, those that may be worn, and then
+// those that weren't measured. The last of them is the first to be struck off.
+fn candidates_in(
+  network: Network,
+  ranked: [Figures],
+  measured: [Figures?],
+) -> Map<TowerId, Concern> {
   // Rule 9: no battery that could really be worn is passed over.
   claim every row in ranked {
     equipment = network.towers[row.tower].equipment
@@ -135,20 +146,27 @@ fn candidates_in(network: Network, ranked: [Figures], measured: [Figures?]) -> L
     if figures is none { result.has(tower) }
   }
 
-  var worn = List<TowerId>(), doubtful = List<TowerId>(), unmeasured = List<TowerId>()
-  for row in ranked {
+  var candidates = Map<TowerId, Concern>(), doubtful = Map<TowerId, Concern>()
+  for at, row in ranked {
+    invariant every seen in ranked[..at] {
+      candidates.has(seen.tower)
+        or doubtful.has(seen.tower)
+        or seen.wear(network.towers[seen.tower].equipment) is :sound
+    }
+
     match row.wear(network.towers[row.tower].equipment) {
-      :worn => worn.push(row.tower)
-      :may_be_worn(_, _) => doubtful.push(row.tower)
+      :worn => candidates[row.tower] = :worn(row.percent_of_rating)
+      :may_be_worn(low, high) => doubtful[row.tower] = :may_be_worn(low, high)
       :sound => {}
     }
   }
 
+  for tower, concern in doubtful { candidates[tower] = concern }
   for tower, figures in measured {
-    if figures is none { unmeasured.push(tower) }
+    if figures is none { candidates[tower] = :not_measured }
   }
 
-  worn + doubtful + unmeasured
+  candidates
 }
 
 fn dark_when_new(monsoon: Forecast, equipment: Equipment) -> BitSet {

@@ -1,8 +1,7 @@
 // Puts the monsoon outlook into words. It follows the report.
-import ./figures { Figures }
 import ./forecast { Forecast, hour }
-import ./network { Equipment, Network }
-import ./outlook { Outage, Outlook }
+import ./network { Network }
+import ./outlook { Concern, Outage, Outlook }
 import ./replacement { Replacement }
 import ./wording { section, village_names }
 
@@ -23,7 +22,7 @@ pub fn render(network: Network, monsoon: Forecast, outlook: Outlook) -> Text {
   })
 
   batteries = outlook.plan.replacements.map((Replacement { tower, needed_by }) => {
-    state = battery_state(network.towers[tower].equipment, outlook.measured[tower])
+    state = battery_state(outlook.candidates[tower])
     "{network.towers[tower].name}: {state}. Needed by {village_names(network, needed_by)}."
   })
 
@@ -34,12 +33,11 @@ pub fn render(network: Network, monsoon: Forecast, outlook: Outlook) -> Text {
     + section("Batteries to replace", batteries)
 }
 
-fn battery_state(equipment: Equipment, measured: Figures?) -> Text {
-  figures = measured else return "not measured, so test it first"
-  match figures.wear(equipment) {
-    :worn => "{figures.percent_of_rating}% of its rating"
+fn battery_state(concern: Concern) -> Text {
+  match concern {
+    :worn(likely) => "{likely}% of its rating"
     :may_be_worn(low, high) => "may be worn, at {low}-{high}% of its rating"
-    :sound => panic("a battery that's known to be sound isn't listed")
+    :not_measured => "not measured, so test it first"
   }
 }
 
