@@ -68,6 +68,7 @@ pub fn Scheduler.start_trials(
 
   spec before = roster
   var decisions = List<Decision>(), short = List<Ready>(), full = List<Ready>()
+  decisions.reserve(waiting.size)
   for tower in waiting {
     invariant check.are_ready(roster.network, short, waiting)
     invariant check.are_ready(roster.network, full, waiting)
@@ -124,6 +125,7 @@ fn start_full_trials(edit roster: Roster, towers: [Ready], check: Check) -> List
   var decisions = List<Decision>()
   if towers.is_empty() { return decisions }
 
+  decisions.reserve(towers.size)
   var against = objections(roster, check)
   for ready in towers {
     invariant adds_only(towers, check.now, before, roster)
