@@ -1,12 +1,35 @@
-// The files in examples/.
+// The files in examples/, and what README.md shows of them.
 import server/scenarios { CommandResult, run_command }
 import ../main { with_files }
 
 with scenarios
 
 const example_files: [(Str, [u8])] = embed "../../examples/"
+const small_files: [(Str, [u8])] = embed "../../examples/small/"
+const readme: Str = embed "../../README.md"
 
-test "the example in README.md" {
+// Says whether README.md has these lines as a whole block of code.
+fn is_shown(text: Str) -> Bool {
+  block = text.trim_end().lines().map(line => if line.is_empty() { "" } else { "    {line}" })
+  after = readme.cut_text("\n\n{block.join("\n")}\n\n").1 else return false
+  not after.starts_with(" ")
+}
+
+test "README.md shows the small example's files, and all that each command prints" {
+  for (_, contents) in small_files { expect is_shown(contents.utf8_lossy()) }
+
+  prompt = "$ ../../tmp/main "
+  commands = readme.lines().filter_map(line => line.trim_start().strip_prefix(prompt))
+  expect commands.size == 3
+  with_files(small_files, () => {
+    for command in commands {
+      run = run_command(command)
+      expect run.exit_code == 0 and is_shown("{prompt}{command}\n{run.stderr}{run.stdout}")
+    }
+  })
+}
+
+test "the example with ten towers" {
   report = """
     Battery endurance, weakest first
      #  Tower      Hours      Range  Of rating  Trial  Started                    Measured
