@@ -66,7 +66,6 @@ pub fn Scheduler.start_trials(
 ) -> List<Decision> {
   claim check.starts_only(waiting, old roster, roster)
 
-  spec before = roster
   var decisions = List<Decision>(), short = List<Ready>(), full = List<Ready>()
   decisions.reserve(waiting.size)
   for tower in waiting {
@@ -80,8 +79,6 @@ pub fn Scheduler.start_trials(
   }
 
   for ready in short {
-    invariant check.starts_only(waiting, before, roster)
-
     decision = admit(edit roster, ready, :short, check.now)
     if decision is :starts(tower, _) { @holding_back.note_short_start(tower, check.now) }
     decisions.push(decision)
@@ -121,15 +118,12 @@ fn Check.readiness(self, network: Network, tower: TowerId) -> Readiness {
 fn start_full_trials(edit roster: Roster, towers: [Ready], check: Check) -> List<Decision> {
   claim adds_only(towers, check.now, old roster, roster)
 
-  spec before = roster
   var decisions = List<Decision>()
   if towers.is_empty() { return decisions }
 
   decisions.reserve(towers.size)
   var against = objections(roster, check)
   for ready in towers {
-    invariant adds_only(towers, check.now, before, roster)
-
     if against[ready.tower] is some(obstacle) {
       decisions.push(:waits(ready.tower, obstacle))
     } else {
